@@ -1,0 +1,28 @@
+// Round figures for the tests, so that their answers can be worked out by hand.
+import time { YearMonth }
+import ./record { Earnings, Record }
+import ./units { Ages }
+import ./valuation { BaseAmountRow, Valuation }
+
+pub fn month(text: Str) -> YearMonth { YearMonth.parse(text) else panic("expected YYYY-MM") }
+
+// Someone born in April 1958, who retires at 67.
+pub fn person(earnings: [(Int, Int)]) -> Record {
+  Record {
+    born: month("1958-04"),
+    retires: month("2025-04"),
+    earnings: earnings.map(((year, amount)) => Earnings { year, amount }),
+  }
+}
+
+// G is 25,000 from 1970, 50,000 from 1990 and 100,000 from 2010.
+pub fn round_valuation() -> Valuation {
+  Valuation {
+    year: 2025,
+    base_amounts: List.filled_by(60, i => BaseAmountRow {
+      year: 1970 + i,
+      amount: 25_000 << (i / 20),
+    }),
+    earning_ages: Ages { from: 13, to: 69 },
+  }
+}

@@ -1,0 +1,34 @@
+// Why an estimate can be refused.
+import time { Year }
+
+// A row that an estimate looks up in the scheme or the record.
+pub type Row = base_amount(Year) | earnings(Year)
+
+pub type Problem = missing(Row) | repeated(Row) | before_birth(Year)
+
+pub Problem is Shown {
+  fn text(self) -> Text {
+    match self {
+      :missing(row) => "there is no row for {row.description()}"
+      :repeated(row) => "there is more than one row for {row.description()}"
+      :before_birth(year) => "the record has an entry in {year}, before the person was born"
+    }
+  }
+}
+
+fn Row.description(self) -> Text {
+  match self {
+    :base_amount(year) => "{year} in the scheme's base_amounts"
+    :earnings(year) => "{year} in the record's earnings"
+  }
+}
+
+// Finds the row that matches, if any does. Two are refused, since either might be the right one.
+pub fn optional_row<T: Copy>(rows: [T], wanted: Row, matches: pure fn(T) -> Bool) -> T? {
+  if rows.count(matches) > 1 { fail Problem.repeated(wanted) }
+  rows[try rows.find_where(matches)]
+}
+
+pub fn required_row<T: Copy>(rows: [T], wanted: Row, matches: pure fn(T) -> Bool) -> T {
+  optional_row(rows, wanted, matches) else fail Problem.missing(wanted)
+}

@@ -1,0 +1,29 @@
+// The numbers that the tables and records are written in. Their upper limits are far above any real
+// figure, and are there so that no calculation can overflow.
+
+pub type Kroner = Int where it >= 0
+pub type Income = Int where 0 <= it <= 100_000_000_000
+
+// The base amount, G (grunnbeløpet), in kroner. It follows wages, so it's also the wage index.
+pub type BaseAmount = Int where 1 <= it <= 10_000_000
+
+pub type Age = Int where 0 <= it <= 150
+
+// The calendar years in which a person turns these ages, including both ends.
+pub data Ages { from: Age, to: Age } where from <= to, "`from` is above `to`"
+
+pub fn Ages.has(self, age: Int) -> Bool { @from <= age <= @to }
+
+// Divides to the nearest whole number. A half goes up.
+pub fn divide(amount: Int, divisor: Int) -> Int {
+  require amount >= 0, divisor >= 1
+  claim -divisor < 2 * (result * divisor - amount) <= divisor
+  claim 0 <= result <= amount
+
+  remainder = amount % divisor
+  amount / divisor + if remainder >= divisor - remainder { 1 } else { 0 }
+}
+
+expect divide(14, 10) == 1
+expect divide(15, 10) == 2
+expect divide(Int.max_value(), 1) == Int.max_value()

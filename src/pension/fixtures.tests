@@ -2,7 +2,7 @@
 import time { YearMonth }
 import ./record { Earnings, Record }
 import ./units { Ages }
-import ./valuation { BaseAmountRow, Valuation }
+import ./valuation { BaseAmountRow, CareCredit, Valuation }
 
 pub fn month(text: Str) -> YearMonth { YearMonth.parse(text) else panic("expected YYYY-MM") }
 
@@ -24,5 +24,10 @@ pub fn round_valuation() -> Valuation {
       amount: 25_000 << (i / 20),
     }),
     earning_ages: Ages { from: 13, to: 69 },
+    care_credits: [
+      CareCredit { kind: :child, from: 1967, to: 2009, level: 4 },
+      CareCredit { kind: :child, from: 2010, level: 4.5 },
+      CareCredit { kind: :adult, from: 1992, level: 4.2 },
+    ],
   }
 }

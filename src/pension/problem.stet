@@ -1,8 +1,9 @@
 // Why an estimate can be refused.
 import time { Year }
+import ./record { CareKind }
 
 // A row that an estimate looks up in the scheme or the record.
-pub type Row = base_amount(Year) | earnings(Year)
+pub type Row = base_amount(Year) | care_credit(CareKind, Year) | earnings(Year)
 
 pub type Problem = missing(Row) | repeated(Row) | before_birth(Year)
 
@@ -19,6 +20,7 @@ pub Problem is Shown {
 fn Row.description(self) -> Text {
   match self {
     :base_amount(year) => "{year} in the scheme's base_amounts"
+    :care_credit(kind, year) => "{kind.name} care in {year} in the scheme's care_credits"
     :earnings(year) => "{year} in the record's earnings"
   }
 }

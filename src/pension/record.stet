@@ -6,12 +6,27 @@ import ./units { Income }
 // A year's total earnings, in that year's kroner.
 pub data Earnings { year: Year, amount: Income }
 
-pub data Record { born: YearMonth, retires: YearMonth, earnings: List<Earnings> }
-  where born <= retires, "`retires` is before `born`"
+// Who was cared for: a young child, or an adult who is ill, disabled or old.
+pub type CareKind = child | adult
+
+// Whole calendar years of care, including both ends.
+pub data Caregiving { kind: CareKind, from: Year, to: Year }
+  where from <= to, "`from` is after `to`"
+
+pub data Record {
+  born: YearMonth,
+  retires: YearMonth,
+  earnings: List<Earnings>,
+  caregiving: List<Caregiving> = [],
+} where born <= retires, "`retires` is before `born`"
 
 pub fn Record.earnings_in(self, year: Year) -> Income {
   row = optional_row(@earnings, :earnings(year), each => each.year == year) else return 0
   row.amount
+}
+
+pub fn Record.gave_care(self, kind: CareKind, year: Year) -> Bool {
+  @caregiving.any(care => care.kind == kind and care.from <= year <= care.to)
 }
 
 // An entry from before the birth means that one of the two dates is mistyped.
@@ -19,11 +34,16 @@ pub fn Record.check_dates(self) {
   for row in @earnings {
     if row.year < @born.year { fail Problem.before_birth(row.year) }
   }
+
+  for care in @caregiving {
+    if care.from < @born.year { fail Problem.before_birth(care.from) }
+  }
 }
 
 // The year of retirement, or of the last entry if that's later.
 pub fn Record.last_year(self) -> Year {
   var last = @retires.year
   for row in @earnings { last = max(last, row.year) }
+  for care in @caregiving { last = max(last, care.to) }
   last
 }

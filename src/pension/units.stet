@@ -7,6 +7,17 @@ pub type Income = Int where 0 <= it <= 100_000_000_000
 // The base amount, G (grunnbeløpet), in kroner. It follows wages, so it's also the wage index.
 pub type BaseAmount = Int where 1 <= it <= 10_000_000
 
+// A number of base amounts, as in "7.1 G".
+pub type Multiple = FourPlaces where 0 <= it <= 100
+pub type FourPlaces = Decimal(4)
+
+// How many of its `units` a FourPlaces of 1 has.
+pub const one = 10_000
+
+pub fn in_kroner(multiple: Multiple, base_amount: BaseAmount) -> Kroner {
+  divide(multiple.units * base_amount, one)
+}
+
 pub type Age = Int where 0 <= it <= 150
 
 // The calendar years in which a person turns these ages, including both ends.

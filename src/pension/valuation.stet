@@ -1,17 +1,36 @@
 // Gives each year of a life its value, in the kroner of one valuation year.
 import time { Year }
 import ./problem { required_row }
-import ./record { Record }
-import ./units { Ages, BaseAmount, Income, Kroner, divide }
+import ./record { CareKind, Record }
+import ./units { Ages, BaseAmount, Income, Kroner, Multiple, divide, in_kroner }
 
 pub data BaseAmountRow { year: Year, amount: BaseAmount }
 
-pub data Valuation { year: Year, base_amounts: List<BaseAmountRow>, earning_ages: Ages }
+// A year of care from `from` to `to` is worth at least `level`. Without a `to`, it still applies.
+pub data CareCredit { kind: CareKind, from: Year, to: Year = 9999, level: Multiple }
+  where from <= to, "`from` is after `to`"
+
+pub data Valuation {
+  year: Year,
+  base_amounts: List<BaseAmountRow>,
+  earning_ages: Ages,
+  care_credits: List<CareCredit>,
+}
 
 // Whether a year counts toward the two formulas, and if not, why.
 pub type Standing = counted | too_young | too_old | retired
 
-pub data ValuedYear { year: Year, standing: Standing, earnings: Income, revalued: Kroner = 0 }
+pub data ValuedYear {
+  year: Year,
+  standing: Standing,
+  earnings: Income,
+  revalued: Kroner = 0,
+  care_credit: Kroner = 0,
+  value: Kroner = 0,
+}
+
+// A credit lifts a year up to its level, and never lowers it.
+pub spec fn ValuedYear.is_valued_fairly(self) -> Bool { @value == max(@revalued, @care_credit) }
 
 pub fn Valuation.base_amount_in(self, year: Year) -> BaseAmount {
   required_row(@base_amounts, :base_amount(year), row => row.year == year).amount
@@ -31,11 +50,34 @@ fn Valuation.revalue(self, earnings: Income, year: Year) -> Kroner {
   divide(earnings * @base_amount_in(@year), @base_amount_in(year))
 }
 
+// Credits don't stack: a year with both kinds of care gets the higher one.
+fn Valuation.care_credit(self, record: Record, year: Year) -> Kroner {
+  var highest: Kroner = 0
+  for kind in CareKind.all {
+    if not record.gave_care(kind, year) { continue }
+    highest = max(highest, in_kroner(@credit_for(kind, year).level, @base_amount_in(@year)))
+  }
+
+  highest
+}
+
+fn Valuation.credit_for(self, kind: CareKind, year: Year) -> CareCredit {
+  required_row(
+    @care_credits,
+    :care_credit(kind, year),
+    row => row.kind == kind and row.from <= year <= row.to,
+  )
+}
+
 fn Valuation.value_year(self, record: Record, year: Year) -> ValuedYear {
+  claim if succeeds { result.year == year and result.is_valued_fairly() }
+
   standing = @standing(record, year)
   earnings = record.earnings_in(year)
   if standing is not :counted { return ValuedYear { year, standing, earnings } }
-  ValuedYear { year, standing, earnings, revalued: @revalue(earnings, year) }
+  revalued = @revalue(earnings, year)
+  care_credit = @care_credit(record, year)
+  ValuedYear { year, standing, earnings, revalued, care_credit, value: max(revalued, care_credit) }
 }
 
 // Values every year from the birth to the record's last.
@@ -43,6 +85,10 @@ pub fn Valuation.value_life(self, record: Record) -> List<ValuedYear> {
   // Each calendar year comes once, so no formula can count one twice.
   claim if succeeds {
     every age, each in result { each.year == record.born.year + age }
+  }
+
+  claim if succeeds {
+    every each in result { each.is_valued_fairly() }
   }
 
   record.check_dates()

@@ -1,5 +1,6 @@
 import ./fixtures { month, person, round_valuation }
 import ./problem { Problem }
+import ./record { Caregiving }
 
 fn valued(record: Record, year: Int) -> ValuedYear {
   round_valuation().value_life(record)[year - record.born.year]
@@ -37,4 +38,41 @@ test "a base amount that's needed has to be there exactly once" {
   expect tables.value_life(person([(1980, 5)])) fails Problem.missing(:base_amount(1980))
   expect tables.value_life(person([(1981, 5)])) fails Problem.repeated(:base_amount(1981))
   expect tables.value_life(person([(1980, 0)])).size == 68
+}
+
+fn carer(earnings: [(Int, Int)], care: [(CareKind, Int, Int)]) -> Record {
+  Record {
+    ..person(earnings),
+    caregiving: care.map(((kind, from, to)) => Caregiving { kind, from, to }),
+  }
+}
+
+test "care lifts a low year to the credit, and leaves a high one alone" {
+  record = carer([(2008, 50_000), (2009, 300_000)], [(:child, 2008, 2010)])
+  expect valued(record, each(2007, 2011)).value == 0
+  expect valued(record, 2008).value == 400_000
+  expect valued(record, 2009).value == 600_000
+  expect valued(record, 2010).value == 450_000
+}
+
+test "overlapping care earns the highest credit once" {
+  record = carer([], [(:child, 2009, 2010), (:adult, 2009, 2010), (:child, 2009, 2010)])
+  expect valued(record, 2009).value == 420_000
+  expect valued(record, 2010).value == 450_000
+}
+
+test "care after retirement earns nothing" {
+  expect valued(carer([], [(:adult, 2024, 2030)]), each(2025, 2030)).value == 0
+}
+
+test "a year of care needs exactly one credit" {
+  expect valued(carer([], [(:adult, 1991, 1992)]), 1991) fails Problem.missing(
+    :care_credit(:adult, 1991)
+  )
+
+  var tables = round_valuation()
+  tables.care_credits.push(CareCredit { kind: :child, from: 2009, to: 2009, level: 1 })
+  expect tables.value_life(carer([], [(:child, 2008, 2010)])) fails Problem.repeated(
+    :care_credit(:child, 2009)
+  )
 }

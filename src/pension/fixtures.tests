@@ -1,5 +1,6 @@
 // Round figures for the tests, so that their answers can be worked out by hand.
 import time { YearMonth }
+import ./best_years { OldFormula }
 import ./record { Earnings, Record }
 import ./units { Ages }
 import ./valuation { BaseAmountRow, CareCredit, Valuation }
@@ -29,5 +30,17 @@ pub fn round_valuation() -> Valuation {
       CareCredit { kind: :child, from: 2010, level: 4.5 },
       CareCredit { kind: :adult, from: 1992, level: 4.2 },
     ],
+  }
+}
+
+pub fn round_old_formula() -> OldFormula {
+  OldFormula {
+    best_years: 2,
+    full_years: 4,
+    floor: 1,
+    bend: 6,
+    ceiling: 12,
+    rate: 0.48,
+    upper_rate: 0.12,
   }
 }

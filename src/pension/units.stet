@@ -9,6 +9,10 @@ pub type BaseAmount = Int where 1 <= it <= 10_000_000
 
 // A number of base amounts, as in "7.1 G".
 pub type Multiple = FourPlaces where 0 <= it <= 100
+
+// A part of a whole, such as 0.181 for 18.1%.
+pub type Rate = FourPlaces where 0 <= it <= 1
+
 pub type FourPlaces = Decimal(4)
 
 // How many of its `units` a FourPlaces of 1 has.

@@ -1,7 +1,5 @@
 // The old formula: a pension from the average of a person's best years.
-import ./units { BaseAmount, Kroner, Multiple, Rate, divide, in_kroner, one }
-
-pub type YearCount = Int where 1 <= it <= 150
+import ./units { BaseAmount, Kroner, Multiple, Rate, YearCount, divide, in_kroner, one }
 
 // A year qualifies if its value is above `floor`. It earns `rate` of the part from there to `bend`,
 // and `upper_rate` of the part from there to `ceiling`. A full pension takes `full_years` of them.

@@ -1,18 +1,20 @@
 // Round figures for the tests, so that their answers can be worked out by hand.
 import time { YearMonth }
 import ./best_years { OldFormula }
-import ./record { Earnings, Record }
+import ./record { Earnings, Record, Stay }
+import ./residence { ResidenceRules }
 import ./units { Ages }
 import ./valuation { BaseAmountRow, CareCredit, Valuation }
 
 pub fn month(text: Str) -> YearMonth { YearMonth.parse(text) else panic("expected YYYY-MM") }
 
-// Someone born in April 1958, who retires at 67.
+// A lifelong resident who was born in April 1958, and retires at 67.
 pub fn person(earnings: [(Int, Int)]) -> Record {
   Record {
     born: month("1958-04"),
     retires: month("2025-04"),
     earnings: earnings.map(((year, amount)) => Earnings { year, amount }),
+    residence: [Stay { from: month("1958-04") }],
   }
 }
 
@@ -42,5 +44,14 @@ pub fn round_old_formula() -> OldFormula {
     ceiling: 12,
     rate: 0.48,
     upper_rate: 0.12,
+  }
+}
+
+pub fn round_residence() -> ResidenceRules {
+  ResidenceRules {
+    ages: Ages { from: 16, to: 66 },
+    qualifying_years: 5,
+    full_years: 40,
+    full_minimum: 16_000,
   }
 }

@@ -13,11 +13,16 @@ pub type CareKind = child | adult
 pub data Caregiving { kind: CareKind, from: Year, to: Year }
   where from <= to, "`from` is after `to`"
 
+// Whole months in the country, including both ends. Without a `to`, the person still lives there.
+pub data Stay { from: YearMonth, to: YearMonth? = none }
+  where from <= (to else from), "`from` is after `to`"
+
 pub data Record {
   born: YearMonth,
   retires: YearMonth,
   earnings: List<Earnings>,
   caregiving: List<Caregiving> = [],
+  residence: List<Stay>,
 } where born <= retires, "`retires` is before `born`"
 
 pub fn Record.earnings_in(self, year: Year) -> Income {
@@ -29,6 +34,10 @@ pub fn Record.gave_care(self, kind: CareKind, year: Year) -> Bool {
   @caregiving.any(care => care.kind == kind and care.from <= year <= care.to)
 }
 
+pub fn Record.was_resident(self, month: YearMonth) -> Bool {
+  @residence.any(stay => stay.from <= month <= (stay.to else month))
+}
+
 // An entry from before the birth means that one of the two dates is mistyped.
 pub fn Record.check_dates(self) {
   for row in @earnings {
@@ -37,6 +46,10 @@ pub fn Record.check_dates(self) {
 
   for care in @caregiving {
     if care.from < @born.year { fail Problem.before_birth(care.from) }
+  }
+
+  for stay in @residence {
+    if stay.from.year < @born.year { fail Problem.before_birth(stay.from.year) }
   }
 }
 

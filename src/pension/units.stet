@@ -23,6 +23,7 @@ pub fn in_kroner(multiple: Multiple, base_amount: BaseAmount) -> Kroner {
 }
 
 pub type Age = Int where 0 <= it <= 150
+pub type YearCount = Int where 1 <= it <= 150
 
 // The calendar years in which a person turns these ages, including both ends.
 pub data Ages { from: Age, to: Age } where from <= to, "`from` is above `to`"

@@ -1,0 +1,48 @@
+// Counts time of residence (trygdetid), and the minimum pension that it earns.
+import time { Year, YearMonth }
+import ./record { Record }
+import ./units { Age, Ages, Income, Kroner, YearCount }
+
+// `full_minimum` is kroner a month, after `full_years` of residence. Less than `qualifying_years`
+// earns nothing.
+pub data ResidenceRules {
+  ages: Ages,
+  qualifying_years: Age,
+  full_years: YearCount,
+  full_minimum: Income,
+} where qualifying_years <= full_years, "`qualifying_years` is above `full_years`"
+
+pub type MonthCount = Int where 0 <= it <= 12
+
+// Goes through the calendar and not the stays, so that stays which overlap count a month once.
+pub fn ResidenceRules.months_in(self, record: Record, year: Year) -> MonthCount {
+  if not @ages.has(year - record.born.year) { return 0 }
+  var count = 0
+  for number in 1..13 {
+    month = YearMonth { year, month: number }
+    if month < record.retires and record.was_resident(month) { count += 1 }
+  }
+
+  count
+}
+
+pub fn ResidenceRules.full_months(self) -> Int { @full_years * 12 }
+
+// How many of a person's months of residence earn anything.
+pub fn ResidenceRules.credited(self, months: Size) -> Size {
+  if months < @qualifying_years * 12 { 0 } else { min(months, @full_months()) }
+}
+
+// An amount is no less than what these months earn, even by part of a krone.
+pub spec fn ResidenceRules.is_met_by(self, amount: Int, months: Int) -> Bool {
+  months < 12 * @qualifying_years
+    or amount >= @full_minimum
+    or amount * 12 * @full_years >= @full_minimum * months
+}
+
+pub fn ResidenceRules.minimum(self, months: Size) -> Kroner {
+  claim @is_met_by(result, months)
+  claim result == 0 or not @is_met_by(result - 1, months)
+
+  (@full_minimum * @credited(months)).ceil_div(@full_months())
+}

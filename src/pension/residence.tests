@@ -1,0 +1,31 @@
+import ./fixtures { month, person, round_residence }
+import ./record { Stay }
+
+fn months_in(record: Record, year: Year) -> Int { round_residence().months_in(record, year) }
+
+test "stays that overlap count each month once" {
+  stays = [("1990-05", "1991-02"), ("1990-03", "1990-08"), ("1990-03", "1990-03")]
+  record = Record {
+    ..person([]),
+    residence: stays.map(((from, to)) => Stay { from: month(from), to: month(to) }),
+  }
+
+  expect [1989, 1990, 1991, 1992].map(year => months_in(record, year)) == [0, 10, 2, 0]
+}
+
+test "residence counts only at the scheme's ages" {
+  expect months_in(person([]), each(1973, 2025)) == 0
+  expect months_in(person([]), each(1974, 2024)) == 12
+}
+
+test "residence stops counting at retirement" {
+  expect months_in(Record { ..person([]), retires: month("2020-04") }, 2020) == 3
+}
+
+test "the minimum grows from the qualifying time to the full time, and is rounded up" {
+  rules = round_residence()
+  expect rules.minimum(each(0, 59)) == 0
+  expect rules.minimum(60) == 2_000
+  expect rules.minimum(61) == 2_034
+  expect rules.minimum(each(480, 612)) == 16_000
+}

@@ -1,9 +1,11 @@
 // Round figures for the tests, so that their answers can be worked out by hand.
 import time { YearMonth }
+import ./all_years { NewFormula }
 import ./best_years { OldFormula }
 import ./record { Earnings, Record, Stay }
 import ./residence { ResidenceRules }
-import ./units { Ages }
+import ./scheme { AgeFactor, Cohort, Scheme }
+import ./units { Ages, FourPlaces }
 import ./valuation { BaseAmountRow, CareCredit, Valuation }
 
 pub fn month(text: Str) -> YearMonth { YearMonth.parse(text) else panic("expected YYYY-MM") }
@@ -53,5 +55,25 @@ pub fn round_residence() -> ResidenceRules {
     qualifying_years: 5,
     full_years: 40,
     full_minimum: 16_000,
+  }
+}
+
+// The age factor is 1 at 67, and moves by 0.05 a year from 62 to 70.
+pub fn round_scheme() -> Scheme {
+  Scheme {
+    name: "Round figures",
+    valuation: round_valuation(),
+    old_formula: round_old_formula(),
+    new_formula: NewFormula { rate: 0.18, ceiling: 7 },
+    cohorts: [
+      Cohort { from: 1943, to: 1953, new_share: 0, divisor: 12 },
+      Cohort { from: 1954, to: 1962, new_share: 0.25, divisor: 15 },
+      Cohort { from: 1963, to: 1970, new_share: 1, divisor: 20 },
+    ],
+    age_factors: List.filled_by(9, i => AgeFactor {
+      age: 62 + i,
+      factor: FourPlaces.units(7_500 + 500 * i),
+    }),
+    residence: round_residence(),
   }
 }

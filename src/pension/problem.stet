@@ -3,7 +3,12 @@ import time { Year }
 import ./record { CareKind }
 
 // A row that an estimate looks up in the scheme or the record.
-pub type Row = base_amount(Year) | care_credit(CareKind, Year) | earnings(Year)
+pub type Row =
+  | base_amount(Year)
+  | care_credit(CareKind, Year)
+  | cohort(Year)
+  | age_factor(Int)
+  | earnings(Year)
 
 pub type Problem = missing(Row) | repeated(Row) | before_birth(Year)
 
@@ -21,6 +26,8 @@ fn Row.description(self) -> Text {
   match self {
     :base_amount(year) => "{year} in the scheme's base_amounts"
     :care_credit(kind, year) => "{kind.name} care in {year} in the scheme's care_credits"
+    :cohort(year) => "birth year {year} in the scheme's cohorts"
+    :age_factor(age) => "retirement age {age} in the scheme's age_factors"
     :earnings(year) => "{year} in the record's earnings"
   }
 }

@@ -1,0 +1,46 @@
+// The scheme's tables.
+import time { Year }
+import ./all_years { Divisor, NewFormula }
+import ./best_years { OldFormula }
+import ./problem { required_row }
+import ./residence { ResidenceRules }
+import ./units { Age, FourPlaces, Rate, divide }
+import ./valuation { Valuation }
+
+pub data Scheme {
+  name: Text,
+  valuation: Valuation,
+  old_formula: OldFormula,
+  new_formula: NewFormula,
+  cohorts: List<Cohort>,
+  age_factors: List<AgeFactor>,
+  residence: ResidenceRules,
+}
+
+// People born in these years get `new_share` of the new formula, and the rest from the old one.
+pub data Cohort { from: Year, to: Year, new_share: Rate, divisor: Divisor }
+  where from <= to, "`from` is after `to`"
+
+// What the pension is multiplied by for someone who retires at exactly this age.
+pub data AgeFactor { age: Age, factor: Factor }
+pub type Factor = FourPlaces where 0 <= it <= 10
+
+pub fn Scheme.cohort(self, born: Year) -> Cohort {
+  claim if succeeds { @cohorts.has(result) and result.from <= born <= result.to }
+
+  required_row(@cohorts, :cohort(born), row => row.from <= born <= row.to)
+}
+
+// Between two birthdays, the factor moves from one row to the next in equal monthly steps.
+pub fn Scheme.age_factor(self, age_in_months: Size) -> Factor {
+  age = age_in_months / 12
+  months = age_in_months % 12
+  last = @factor_at(age)
+  if months == 0 { return last }
+  next = @factor_at(age + 1)
+  FourPlaces.units(divide(last.units * (12 - months) + next.units * months, 12))
+}
+
+fn Scheme.factor_at(self, age: Int) -> Factor {
+  required_row(@age_factors, :age_factor(age), row => row.age == age).factor
+}

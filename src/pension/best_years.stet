@@ -3,7 +3,9 @@ import ./units { BaseAmount, Kroner, Multiple, Rate, YearCount, divide, in_krone
 
 // A year qualifies if its value is above `floor`. It earns `rate` of the part from there to `bend`,
 // and `upper_rate` of the part from there to `ceiling`. A full pension takes `full_years` of them.
+// Beside that comes `basic_pension`, a yearly amount that's earned by residence.
 pub data OldFormula {
+  basic_pension: Multiple,
   best_years: YearCount,
   full_years: YearCount,
   floor: Multiple,

@@ -39,6 +39,7 @@ pub fn round_valuation() -> Valuation {
 
 pub fn round_old_formula() -> OldFormula {
   OldFormula {
+    basic_pension: 1.2,
     best_years: 2,
     full_years: 4,
     floor: 1,

@@ -18,8 +18,15 @@ pub type FourPlaces = Decimal(4)
 // How many of its `units` a FourPlaces of 1 has.
 pub const one = 10_000
 
+// Multiplies to the nearest krone.
+pub fn times(amount: Kroner, factor: FourPlaces) -> Kroner {
+  require factor >= 0
+
+  divide(amount * factor.units, one)
+}
+
 pub fn in_kroner(multiple: Multiple, base_amount: BaseAmount) -> Kroner {
-  divide(multiple.units * base_amount, one)
+  times(base_amount, multiple)
 }
 
 pub type Age = Int where 0 <= it <= 150

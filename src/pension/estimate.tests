@@ -1,0 +1,44 @@
+import ./fixtures { month, person, round_scheme }
+import ./record { Stay }
+
+// Four years that are each worth 600,000 earn 20,000 a month from the best years, and a balance of
+// 432,000. The full basic pension is 10,000.
+fn worker() -> Record {
+  person([(1985, 150_000), (1995, 300_000), (2005, 300_000), (2015, 600_000)])
+}
+
+// The components, and then the monthly pension.
+fn amounts(record: Record) -> List<Int> {
+  estimate = estimate_pension(round_scheme(), record)
+  var listed: List<Int> = ComponentKind.all.map(kind => estimate.components.amount_of(kind))
+  listed.push(estimate.monthly)
+  listed
+}
+
+test "the birth year decides the blend" {
+  older = Record { ..worker(), born: month("1953-12"), retires: month("2020-12") }
+  younger = Record { ..worker(), born: month("1963-01"), retires: month("2030-01"), residence: [] }
+  expect amounts(older) == [10_000, 20_000, 0, 0, 0, 30_000]
+  expect amounts(worker()) == [7_500, 15_000, 600, 0, 0, 23_100]
+  expect amounts(younger) == [0, 0, 1_800, 0, 0, 1_800]
+}
+
+test "retiring early lowers the pension, and retiring late raises it" {
+  expect amounts(Record { ..worker(), retires: month("2020-04") })
+    == [7_500, 15_000, 600, -5_775, 0, 17_325]
+  expect amounts(Record { ..worker(), retires: month("2027-04") })
+    == [7_500, 15_000, 600, 2_310, 0, 25_410]
+}
+
+test "the top-up reaches the minimum, even after early retirement" {
+  expect amounts(person([])) == [7_500, 0, 0, 0, 8_500, 16_000]
+  expect amounts(Record { ..person([]), retires: month("2020-04") })
+    == [7_500, 0, 0, -1_875, 10_375, 16_000]
+}
+
+test "short residence earns part of the minimum, or none" {
+  expect amounts(Record { ..person([]), residence: [Stay { from: month("2015-01") }] })
+    == [1_875, 0, 0, 0, 2_125, 4_000]
+  expect amounts(Record { ..person([]), residence: [Stay { from: month("2020-02") }] })
+    == [0, 0, 0, 0, 0, 0]
+}

@@ -2,8 +2,11 @@
 // itself.
 import ./all_years { Divisor }
 import ./record { Record }
+import ./best_years { are_highest }
+import ./residence { MonthCount }
 import ./scheme { Factor, Scheme }
 import ./units { BaseAmount, Kroner, Rate, divide, in_kroner, times }
+import ./valuation { ValuedYear }
 
 pub type ComponentKind = basic_pension | best_years | all_years | age_adjustment | top_up
 
@@ -46,7 +49,48 @@ pub data Working {
   minimum: Kroner,
 }
 
-pub data Estimate { monthly: Kroner, components: Components, working: Working }
+// What a year earned under one formula, and its share of that formula's component, in kroner a
+// month.
+pub data Contribution { accrual: Kroner, monthly: Kroner }
+
+pub data YearLine {
+  valued: ValuedYear,
+  resident_months: MonthCount,
+  is_best: Bool,
+  best_years: Contribution,
+  all_years: Contribution,
+}
+
+// `years` has a line for each year from the birth on.
+pub data Estimate {
+  monthly: Kroner,
+  components: Components,
+  working: Working,
+  years: List<YearLine>,
+}
+
+type WholeKroner = Decimal(0)
+
+// Divides an amount among the years in proportion to their accruals, without losing a krone.
+fn share_out(amount: Kroner, accruals: [Kroner]) -> List<Contribution> {
+  require amount == 0 or accruals.sum() > 0
+  claim result.size == accruals.size
+  claim result.sum(each => each.monthly) == amount
+  claim every i, each in result {
+    each.accrual == accruals[i] and (each.accrual > 0 or each.monthly == 0)
+  }
+
+  if amount == 0 {
+    return accruals.map(accrual => Contribution { accrual, monthly: 0 })
+  }
+
+  shares =
+    WholeKroner.units(amount).split_by_weights(accruals) else panic("some accrual is positive")
+  List.filled_by(accruals.size, i => Contribution {
+    accrual: accruals[i],
+    monthly: shares[i].units,
+  })
+}
 
 // Fails with a Problem if a figure that it needs is missing or given twice.
 pub fn estimate_pension(scheme: Scheme, record: Record) -> Estimate {
@@ -61,6 +105,35 @@ pub fn estimate_pension(scheme: Scheme, record: Record) -> Estimate {
   // A top-up is never a krone more than the minimum calls for.
   claim if succeeds and result.components.top_up > 0 {
     not scheme.residence.is_met_by(result.monthly - 1, result.working.resident_months)
+  }
+
+  claim if succeeds {
+    every age, line in result.years { line.valued.year == record.born.year + age }
+  }
+
+  claim if succeeds {
+    every line in result.years { line.valued.is_valued_fairly() }
+  }
+
+  claim if succeeds {
+    are_highest(result.years.map(line => line.valued.value), result.years.map(line => line.is_best))
+  }
+
+  claim if succeeds {
+    result.years.count(line => line.is_best)
+      == min(scheme.old_formula.best_years, result.working.qualifying_years)
+  }
+
+  claim if succeeds {
+    every line in result.years { line.is_best or line.best_years.monthly == 0 }
+  }
+
+  claim if succeeds {
+    result.years.sum(line => line.best_years.monthly) == result.components.best_years
+  }
+
+  claim if succeeds {
+    result.years.sum(line => line.all_years.monthly) == result.components.all_years
   }
 
   cohort = scheme.cohort(record.born.year)
@@ -90,6 +163,16 @@ pub fn estimate_pension(scheme: Scheme, record: Record) -> Estimate {
   minimum = scheme.residence.minimum(resident_months)
   monthly = max(adjusted, minimum)
 
+  from_best = share_out(best_part, best.accruals)
+  from_all = share_out(all_part, all.accruals)
+  years = List.filled_by(life.size, i => YearLine {
+    valued: life[i],
+    resident_months: months[i],
+    is_best: best.is_best[i],
+    best_years: from_best[i],
+    all_years: from_all[i],
+  })
+
   Estimate {
     monthly,
     components: Components {
@@ -116,5 +199,6 @@ pub fn estimate_pension(scheme: Scheme, record: Record) -> Estimate {
       adjusted,
       minimum,
     },
+    years,
   }
 }

@@ -42,3 +42,16 @@ test "short residence earns part of the minimum, or none" {
   expect amounts(Record { ..person([]), residence: [Stay { from: month("2020-02") }] })
     == [0, 0, 0, 0, 0, 0]
 }
+
+test "each year shows what it adds to the monthly amount" {
+  years = estimate_pension(round_scheme(), worker()).years
+  paying = years.filter(line => line.best_years.monthly + line.all_years.monthly > 0)
+  expect paying.map(line => (line.valued.year, line.best_years.monthly, line.all_years.monthly))
+    == [(1985, 7_500, 150), (1995, 7_500, 150), (2005, 0, 150), (2015, 0, 150)]
+}
+
+test "a krone that's left over goes to the year that was nearest to it" {
+  expect share_out(100, [0, 1, 1, 1]).map(each => each.monthly) == [0, 34, 33, 33]
+  expect share_out(100, [1, 0, 2]).map(each => each.monthly) == [33, 0, 67]
+  expect share_out(0, [0, 0]).map(each => each.monthly) == [0, 0]
+}

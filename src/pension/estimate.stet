@@ -1,5 +1,6 @@
 // The library's entry point: puts the formulas together into a monthly pension that explains
 // itself.
+import json { Json }
 import ./all_years { Divisor }
 import ./record { Record }
 import ./best_years { are_highest }
@@ -68,6 +69,8 @@ pub data Estimate {
   working: Working,
   years: List<YearLine>,
 }
+
+pub Estimate is Json
 
 type WholeKroner = Decimal(0)
 

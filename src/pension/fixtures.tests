@@ -78,3 +78,6 @@ pub fn round_scheme() -> Scheme {
     residence: round_residence(),
   }
 }
+
+pub const sample_scheme: [u8] = embed "../../examples/scheme.json"
+pub const sample_record: [u8] = embed "../../examples/record.json"

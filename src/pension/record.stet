@@ -1,4 +1,5 @@
 // What a caseworker knows about one person.
+import json { Json }
 import time { Year, YearMonth }
 import ./problem { Problem, optional_row }
 import ./units { Income }
@@ -24,6 +25,11 @@ pub data Record {
   caregiving: List<Caregiving> = [],
   residence: List<Stay>,
 } where born <= retires, "`retires` is before `born`"
+
+pub Record is Json
+
+// An unknown name is refused, since a misspelled "caregiving" would otherwise cost its credits.
+pub fn Record.from_json(source: [u8]) -> Record { json.decode_strict<Record>(source) }
 
 pub fn Record.earnings_in(self, year: Year) -> Income {
   row = optional_row(@earnings, :earnings(year), each => each.year == year) else return 0

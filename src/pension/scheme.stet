@@ -1,4 +1,5 @@
 // The scheme's tables.
+import json { Json }
 import time { Year }
 import ./all_years { Divisor, NewFormula }
 import ./best_years { OldFormula }
@@ -16,6 +17,11 @@ pub data Scheme {
   age_factors: List<AgeFactor>,
   residence: ResidenceRules,
 }
+
+pub Scheme is Json
+
+// An unknown name is refused, since a misspelled one would otherwise be left out without a word.
+pub fn Scheme.from_json(source: [u8]) -> Scheme { json.decode_strict<Scheme>(source) }
 
 // People born in these years get `new_share` of the new formula, and the rest from the old one.
 pub data Cohort { from: Year, to: Year, new_share: Rate, divisor: Divisor }

@@ -1,4 +1,4 @@
-import ./fixtures { round_scheme }
+import ./fixtures { round_scheme, sample_scheme }
 import ./problem { Problem }
 
 test "a birth year finds its cohort" {
@@ -27,4 +27,21 @@ test "the age factor moves month by month" {
 test "an age outside the table is refused" {
   expect round_scheme().age_factor(62 * 12 - 1) fails Problem.missing(:age_factor(61))
   expect round_scheme().age_factor(70 * 12 + 1) fails Problem.missing(:age_factor(71))
+}
+
+fn refusal(right: Str, wrong: Str) -> Text {
+  _ = Scheme.from_json(sample_scheme.replace(right, wrong)) catch e { return "{e}" }
+  "accepted"
+}
+
+test "a scheme is read exactly" {
+  expect Scheme.from_json(sample_scheme).new_formula == NewFormula { rate: 0.181, ceiling: 7.1 }
+}
+
+test "a mistake in a scheme is refused, with its place" {
+  expect refusal("0.181", "18.1") == `"new_formula.rate": must be 0 to 1`
+  expect refusal(`"bend": 6`, `"bend": 13`)
+    == "\"old_formula\": `bend` isn't between `floor` and `ceiling`"
+  expect refusal(`"best_years": 20`, `"best_years": 41`)
+    == "\"old_formula\": `best_years` is above `full_years`"
 }

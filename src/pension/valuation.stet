@@ -24,6 +24,7 @@ pub data ValuedYear {
   year: Year,
   standing: Standing,
   earnings: Income,
+  gave_care: Bool = false,
   revalued: Kroner = 0,
   care_credit: Kroner = 0,
   value: Kroner = 0,
@@ -74,10 +75,19 @@ fn Valuation.value_year(self, record: Record, year: Year) -> ValuedYear {
 
   standing = @standing(record, year)
   earnings = record.earnings_in(year)
-  if standing is not :counted { return ValuedYear { year, standing, earnings } }
+  gave_care = CareKind.all.any(kind => record.gave_care(kind, year))
+  if standing is not :counted { return ValuedYear { year, standing, earnings, gave_care } }
   revalued = @revalue(earnings, year)
   care_credit = @care_credit(record, year)
-  ValuedYear { year, standing, earnings, revalued, care_credit, value: max(revalued, care_credit) }
+  ValuedYear {
+    year,
+    standing,
+    earnings,
+    gave_care,
+    revalued,
+    care_credit,
+    value: max(revalued, care_credit),
+  }
 }
 
 // Values every year from the birth to the record's last.

@@ -1,0 +1,173 @@
+// Writes an estimate as plain text, with the figures that it takes to redo it on a calculator.
+import unicode
+import ./estimate { ComponentKind, Estimate, YearLine }
+import ./scheme { Scheme }
+import ./units { FourPlaces, Rate }
+
+// `scheme` is the one that the estimate was made from.
+pub fn explain(scheme: Scheme, estimate: Estimate) -> Text {
+  [
+    heading(scheme, estimate),
+    components(estimate),
+    formulas(scheme, estimate),
+    years(estimate),
+  ].join("\n")
+}
+
+fn heading(scheme: Scheme, estimate: Estimate) -> Text {
+  unicode.format_table(
+    [
+      ["Monthly pension: {kroner(estimate.monthly)} kr"],
+      [scheme.name],
+      [
+        "Amounts are in kroner of {scheme.valuation.year}, when G is {kroner(estimate.working.base_amount)}.",
+      ],
+    ],
+    [],
+  )
+}
+
+table title(kind: ComponentKind) -> Str {
+  :basic_pension  => "Basic pension"
+  :best_years     => "Best years"
+  :all_years      => "All years"
+  :age_adjustment => "Retirement age"
+  :top_up         => "Guaranteed top-up"
+}
+
+fn components(estimate: Estimate) -> Text {
+  var rows = List<List<Text>>()
+  for kind in ComponentKind.all {
+    rows.push([title(kind), kroner(estimate.components.amount_of(kind)), reason(estimate, kind)])
+  }
+
+  rows.push(["Monthly pension", kroner(estimate.monthly)])
+  "COMPONENTS\n" + unicode.format_table(rows, [:left, :right])
+}
+
+fn reason(estimate: Estimate, kind: ComponentKind) -> Text {
+  working = estimate.working
+  old_share = percent(1 - working.new_share)
+  match kind {
+    :basic_pension => "{old_share} of {kroner(working.basic_monthly)} (old formula)"
+    :best_years => "{old_share} of {kroner(working.best_years_monthly)} (old formula)"
+    :all_years =>
+      "{percent(working.new_share)} of {kroner(working.all_years_monthly)} (new formula)"
+    :age_adjustment => "{kroner(working.blended)} × {number(working.age_factor)}"
+      + " = {kroner(working.adjusted)}, at {years_and_months(working.age_in_months)}"
+    :top_up => "the minimum is {kroner(working.minimum)}"
+  }
+}
+
+fn formulas(scheme: Scheme, estimate: Estimate) -> Text {
+  working = estimate.working
+  residence = "{working.credited_months}/{scheme.residence.full_months()} months of residence"
+  rows: List<List<Text>> = [
+    [
+      title(:basic_pension),
+      kroner(working.basic_monthly),
+      "{number(scheme.old_formula.basic_pension)} G × {residence} ÷ 12",
+    ],
+    [title(:best_years), kroner(working.best_years_monthly), best_years_formula(scheme, estimate)],
+    [
+      title(:all_years),
+      kroner(working.all_years_monthly),
+      "{kroner(working.balance)} accrued ÷ {number(working.divisor)} years of payment ÷ 12",
+    ],
+    [
+      "Minimum",
+      kroner(working.minimum),
+      "{kroner(scheme.residence.full_minimum)} × {residence}, rounded up",
+    ],
+  ]
+
+  "FORMULAS\n"
+    + unicode.format_table(rows, [:left, :right])
+    + "Residence is {years_and_months(working.resident_months)}. It takes"
+    + " {scheme.residence.qualifying_years.with_noun("year")} to qualify, and at most"
+    + " {scheme.residence.full_years} count.\n"
+}
+
+fn best_years_formula(scheme: Scheme, estimate: Estimate) -> Text {
+  used = estimate.years.count(line => line.is_best)
+  floor = "{number(scheme.old_formula.floor)} G"
+  if used == 0 { return "no year is above {floor}" }
+
+  accrued = estimate.years.sum(line => line.best_years.accrual)
+  full = scheme.old_formula.full_years
+  "{kroner(accrued)} accrued ÷ {used.with_noun("best year")}"
+    + " × {min(estimate.working.qualifying_years, full)}/{full} years above {floor} ÷ 12"
+}
+
+// Shows the years from the first with anything on record to the last, gaps included.
+fn years(estimate: Estimate) -> Text {
+  first = estimate.years.find_where(is_on_record) else return "No years are on record.\n"
+  last = estimate.years.find_last_where(is_on_record) else panic("there is a first one")
+  var rows: List<List<Text>> = [
+    ["", "Months", "Earned", "", "Care", "", "Old", "Old", "New", "New"],
+    [
+      "Year", "resident", "then", "Revalued", "credit", "Value", "accrual", "kr/month", "accrual",
+      "kr/month",
+    ],
+  ]
+  for line in estimate.years[first..=last] { rows.push(year_row(line)) }
+
+  alignments: List<unicode.Align> = List.filled(rows[0].size, :right)
+  "YEAR BY YEAR\n"
+    + unicode.format_table(rows, alignments)
+    + "The kr/month columns add up to the components Best years and All years.\n"
+}
+
+fn is_on_record(line: YearLine) -> Bool {
+  line.resident_months > 0 or line.valued.earnings > 0 or line.valued.gave_care
+}
+
+fn year_row(line: YearLine) -> List<Text> {
+  valued = line.valued
+  figures: List<Int> = [
+    line.resident_months,
+    valued.earnings,
+    valued.revalued,
+    valued.care_credit,
+    valued.value,
+    line.best_years.accrual,
+    line.best_years.monthly,
+    line.all_years.accrual,
+    line.all_years.monthly,
+  ]
+  var row: List<Text> = ["{valued.year}"]
+  for figure in figures {
+    row.push(if figure == 0 { "-" } else { kroner(figure) })
+  }
+
+  row.push(remarks(line))
+  row
+}
+
+fn remarks(line: YearLine) -> Text {
+  valued = line.valued
+  var notes = List<Text>()
+  if line.is_best { notes.push("best year") }
+  match valued.standing {
+    :too_young => notes.push("too young to earn")
+    :too_old => notes.push("too old to earn")
+    :retired => notes.push("retired, so earns nothing")
+    :counted if valued.value > valued.revalued => notes.push("lifted by care")
+    :counted if valued.gave_care => notes.push("care adds nothing")
+    :counted => {}
+  }
+
+  notes.join(", ")
+}
+
+// Thousands are set apart by spaces, since a comma is the decimal mark in Norway.
+fn kroner(amount: Int) -> Text { amount.with_commas().replace(",", " ") }
+
+fn number(value: FourPlaces) -> Text { value.text().without_trailing_zeros() }
+
+fn percent(rate: Rate) -> Text { "{number(rate * 100)}%" }
+
+fn years_and_months(months: Size) -> Text {
+  whole = (months / 12).with_noun("year")
+  if months % 12 == 0 { whole } else { "{whole} {(months % 12).with_noun("month")}" }
+}

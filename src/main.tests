@@ -1,0 +1,66 @@
+// These tests run the real command on a simulated machine.
+import server/scenarios { CommandResult, run_command, start_command, write_file }
+import ./pension/estimate { Estimate }
+
+const scheme_text: Str = embed "../examples/scheme.json"
+const record_text: Str = embed "../examples/record.json"
+const report_text: Str = embed "../examples/report.txt"
+
+fn with_tool(scene: fn()) {
+  scenarios.run(
+    main,
+    autostart: false,
+    files: [("scheme", scheme_text), ("record", record_text)],
+    scene,
+  )
+}
+
+fn refused(message: Str) -> CommandResult {
+  CommandResult { exit_code: 1, stderr: "pension: {message}\n" }
+}
+
+test "the sample is explained" with scenarios {
+  with_tool(() => {
+    expect run_command("scheme record") == CommandResult { stdout: report_text }
+  })
+}
+
+test "--json prints the whole estimate" with scenarios {
+  expected = estimate_pension(Scheme.from_json(scheme_text), Record.from_json(record_text))
+  with_tool(() => {
+    expect json.decode_strict<Estimate>(run_command("--json scheme record").stdout) == expected
+  })
+}
+
+test "input that's refused prints the reason and no estimate" with scenarios {
+  with_tool(() => {
+    write_file("twice", record_text.replace(`"year": 1992`, `"year": 1991`))
+    write_file("early", record_text.replace("2022-06", "2021-02"))
+    write_file("pet", record_text.replace("adult", "pet"))
+    write_file("percent", scheme_text.replace("0.181", "18.1"))
+    expect run_command("scheme twice")
+      == refused("there is more than one row for 1991 in the record's earnings")
+    expect run_command("scheme early")
+      == refused("there is no row for retirement age 61 in the scheme's age_factors")
+    expect run_command("scheme pet")
+      == refused(`in the record: "caregiving[2].kind": must be child or adult`)
+    expect run_command("percent record")
+      == refused(`in the scheme: "new_formula.rate": must be 0 to 1`)
+  })
+}
+
+test "a missing file or operand exits with 2" with scenarios {
+  with_tool(() => {
+    expect run_command("scheme x")
+      == CommandResult { exit_code: 2, stderr: "pension: \"x\": no such file or folder\n" }
+    expect run_command("scheme").exit_code == 2
+  })
+}
+
+test "output that's lost exits with 3" with scenarios {
+  with_tool(() => {
+    process = start_command("scheme record")
+    process.close_output()
+    expect process.wait_for_exit(1m) == 3
+  })
+}

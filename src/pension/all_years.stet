@@ -1,6 +1,9 @@
 // The new formula: every year adds to a balance, which is spread over the expected years of
 // payment.
-import ./units { BaseAmount, FourPlaces, Kroner, Multiple, Rate, divide, in_kroner, one }
+import ./units {
+  Accrual, BaseAmount, FourPlaces, Kroner, Multiple, Rate, divide, in_kroner, max_accrual,
+  max_years, one,
+}
 
 // A year earns `rate` of its value up to `ceiling`.
 pub data NewFormula { rate: Rate, ceiling: Multiple }
@@ -9,7 +12,7 @@ pub data NewFormula { rate: Rate, ceiling: Multiple }
 pub type Divisor = FourPlaces where 1 <= it <= 100
 
 // What the formula gives. There is an accrual for each year.
-pub data AllYears { accruals: List<Kroner>, balance: Kroner, monthly: Kroner }
+pub data AllYears { accruals: List<Accrual>, balance: Kroner, monthly: Kroner }
 
 pub fn NewFormula.calculate(
   self,
@@ -17,10 +20,13 @@ pub fn NewFormula.calculate(
   base_amount: BaseAmount,
   divisor: Divisor,
 ) -> AllYears {
+  require values.size <= max_years
+  claim never panics
+  claim result.monthly <= result.accruals.sum() <= max_years * max_accrual
   claim result.accruals.size == values.size
 
   ceiling = in_kroner(@ceiling, base_amount)
-  accruals: List<Kroner> = values.map(value => divide(min(value, ceiling) * @rate.units, one))
+  accruals: List<Accrual> = values.map(value => divide(min(value, ceiling) * @rate.units, one))
   balance = accruals.sum()
   AllYears { accruals, balance, monthly: divide(balance * one, divisor.units * 12) }
 }

@@ -1,5 +1,8 @@
 // The old formula: a pension from the average of a person's best years.
-import ./units { BaseAmount, Kroner, Multiple, Rate, YearCount, divide, in_kroner, one }
+import ./units {
+  Accrual, BaseAmount, Kroner, Multiple, Rate, YearCount, divide, in_kroner, max_accrual, max_years,
+  one,
+}
 
 // A year qualifies if its value is above `floor`. It earns `rate` of the part from there to `bend`,
 // and `upper_rate` of the part from there to `ceiling`. A full pension takes `full_years` of them.
@@ -21,7 +24,7 @@ pub data OldFormula {
 // What the formula gives. The lists have an item for each year.
 pub data BestYears {
   is_best: List<Bool>,
-  accruals: List<Kroner>,
+  accruals: List<Accrual>,
   qualifying_years: Size,
   monthly: Kroner,
 }
@@ -38,6 +41,7 @@ pub spec fn are_highest(values: [Kroner], chosen: [Bool]) -> Bool {
 // Marks the `wanted` highest values. With one mark for each year, none can be chosen twice.
 fn mark_highest(values: [Kroner], wanted: Size) -> List<Bool> {
   require wanted <= values.size
+  claim never panics
   claim are_highest(values, result)
   claim result.count(is_chosen => is_chosen) == wanted
 
@@ -65,7 +69,7 @@ fn mark_highest(values: [Kroner], wanted: Size) -> List<Bool> {
 }
 
 // The yearly pension that a whole career at this value would earn.
-fn OldFormula.accrual(self, value: Kroner, base_amount: BaseAmount) -> Kroner {
+fn OldFormula.accrual(self, value: Kroner, base_amount: BaseAmount) -> Accrual {
   bend = in_kroner(@bend, base_amount)
   lower = part_between(value, in_kroner(@floor, base_amount), bend)
   upper = part_between(value, bend, in_kroner(@ceiling, base_amount))
@@ -77,6 +81,9 @@ fn part_between(value: Kroner, low: Kroner, high: Kroner) -> Kroner {
 }
 
 pub fn OldFormula.calculate(self, values: [Kroner], base_amount: BaseAmount) -> BestYears {
+  require values.size <= max_years
+  claim never panics
+  claim result.monthly <= result.accruals.sum() <= max_years * max_accrual
   claim are_highest(values, result.is_best)
   claim result.is_best.count(is_best => is_best) == min(@best_years, result.qualifying_years)
   claim result.accruals.size == values.size
@@ -88,7 +95,7 @@ pub fn OldFormula.calculate(self, values: [Kroner], base_amount: BaseAmount) -> 
   qualifying_years = values.count(value => value > floor)
   years_used = min(@best_years, qualifying_years)
   is_best = mark_highest(values, years_used)
-  accruals: List<Kroner> =
+  accruals: List<Accrual> =
     List.filled_by(values.size, i => if is_best[i] { @accrual(values[i], base_amount) } else { 0 })
 
   // The average accrual, cut in proportion for a short career.

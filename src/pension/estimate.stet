@@ -2,11 +2,11 @@
 // itself.
 import json { Json }
 import ./all_years { Divisor }
-import ./record { Record }
 import ./best_years { are_highest }
+import ./record { Record }
 import ./residence { MonthCount }
 import ./scheme { Factor, Scheme }
-import ./units { BaseAmount, Kroner, Rate, divide, in_kroner, times }
+import ./units { Accrual, BaseAmount, Kroner, Rate, divide, in_kroner, times }
 import ./valuation { ValuedYear }
 
 pub type ComponentKind = basic_pension | best_years | all_years | age_adjustment | top_up
@@ -52,7 +52,7 @@ pub data Working {
 
 // What a year earned under one formula, and its share of that formula's component, in kroner a
 // month.
-pub data Contribution { accrual: Kroner, monthly: Kroner }
+pub data Contribution { accrual: Accrual, monthly: Kroner }
 
 pub data YearLine {
   valued: ValuedYear,
@@ -75,7 +75,7 @@ pub Estimate is Json
 type WholeKroner = Decimal(0)
 
 // Divides an amount among the years in proportion to their accruals, without losing a krone.
-fn share_out(amount: Kroner, accruals: [Kroner]) -> List<Contribution> {
+fn share_out(amount: Kroner, accruals: [Accrual]) -> List<Contribution> {
   require amount == 0 or accruals.sum() > 0
   claim result.size == accruals.size
   claim result.sum(each => each.monthly) == amount
@@ -97,6 +97,7 @@ fn share_out(amount: Kroner, accruals: [Kroner]) -> List<Contribution> {
 
 // Fails with a Problem if a figure that it needs is missing or given twice.
 pub fn estimate_pension(scheme: Scheme, record: Record) -> Estimate {
+  claim never panics
   claim if succeeds {
     ComponentKind.all.sum(kind => result.components.amount_of(kind)) == result.monthly
   }

@@ -21,6 +21,7 @@ pub const one = 10_000
 // Multiplies to the nearest krone.
 pub fn times(amount: Kroner, factor: FourPlaces) -> Kroner {
   require factor >= 0
+  claim if factor <= 1 { result <= amount }
 
   divide(amount * factor.units, one)
 }
@@ -28,6 +29,13 @@ pub fn times(amount: Kroner, factor: FourPlaces) -> Kroner {
 pub fn in_kroner(multiple: Multiple, base_amount: BaseAmount) -> Kroner {
   times(base_amount, multiple)
 }
+
+// What one year earns under a formula: at most two bands of 100 G each.
+pub const max_accrual = 2_000_000_000
+pub type Accrual = Int where 0 <= it <= max_accrual
+
+// A life has at most one line for each year from 0 to 9999.
+pub const max_years = 10_000
 
 pub type Age = Int where 0 <= it <= 150
 pub type YearCount = Int where 1 <= it <= 150

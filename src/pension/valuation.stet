@@ -2,7 +2,7 @@
 import time { Year }
 import ./problem { required_row }
 import ./record { CareKind, Record }
-import ./units { Ages, BaseAmount, Income, Kroner, Multiple, divide, in_kroner }
+import ./units { Ages, BaseAmount, Income, Kroner, Multiple, divide, in_kroner, max_years }
 
 pub data BaseAmountRow { year: Year, amount: BaseAmount }
 
@@ -92,6 +92,8 @@ fn Valuation.value_year(self, record: Record, year: Year) -> ValuedYear {
 
 // Values every year from the birth to the record's last.
 pub fn Valuation.value_life(self, record: Record) -> List<ValuedYear> {
+  claim if succeeds { result.size <= max_years }
+
   // Each calendar year comes once, so no formula can count one twice.
   claim if succeeds {
     every age, each in result { each.year == record.born.year + age }

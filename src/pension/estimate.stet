@@ -98,12 +98,25 @@ fn share_out(amount: Kroner, accruals: [Accrual]) -> List<Contribution> {
 // Fails with a Problem if a figure that it needs is missing or given twice.
 pub fn estimate_pension(scheme: Scheme, record: Record) -> Estimate {
   claim never panics
+
+  // The components add up to the pension.
   claim if succeeds {
     ComponentKind.all.sum(kind => result.components.amount_of(kind)) == result.monthly
   }
 
+  // The pension is at least the minimum that the residence in the listed years has earned.
   claim if succeeds {
     scheme.residence.is_met_by(result.monthly, result.working.resident_months)
+  }
+
+  claim if succeeds {
+    result.working.resident_months == result.years.sum(line => line.resident_months)
+  }
+
+  claim if succeeds {
+    every line in result.years {
+      line.resident_months == scheme.residence.months_in(record, line.valued.year)
+    }
   }
 
   // A top-up is never a krone more than the minimum calls for.
@@ -111,6 +124,8 @@ pub fn estimate_pension(scheme: Scheme, record: Record) -> Estimate {
     not scheme.residence.is_met_by(result.monthly - 1, result.working.resident_months)
   }
 
+  // Each year from the birth to the retirement is listed once, and no care credit has lowered it.
+  claim if succeeds { result.years.size > record.retires.year - record.born.year }
   claim if succeeds {
     every age, line in result.years { line.valued.year == record.born.year + age }
   }
@@ -119,6 +134,7 @@ pub fn estimate_pension(scheme: Scheme, record: Record) -> Estimate {
     every line in result.years { line.valued.is_valued_fairly() }
   }
 
+  // The best years are the highest, and as many as the scheme takes of those above its floor.
   claim if succeeds {
     are_highest(result.years.map(line => line.valued.value), result.years.map(line => line.is_best))
   }
@@ -129,9 +145,15 @@ pub fn estimate_pension(scheme: Scheme, record: Record) -> Estimate {
   }
 
   claim if succeeds {
+    floor = in_kroner(scheme.old_formula.floor, result.working.base_amount)
+    result.working.qualifying_years == result.years.count(line => line.valued.value > floor)
+  }
+
+  claim if succeeds {
     every line in result.years { line.is_best or line.best_years.monthly == 0 }
   }
 
+  // The years' contributions add up to their components.
   claim if succeeds {
     result.years.sum(line => line.best_years.monthly) == result.components.best_years
   }

@@ -34,10 +34,14 @@ fn Row.description(self) -> Text {
 
 // Finds the row that matches, if any does. Two are refused, since either might be the right one.
 pub fn optional_row<T: Copy>(rows: [T], wanted: Row, matches: pure fn(T) -> Bool) -> T? {
+  claim fails == (rows.count(matches) > 1)
+
   if rows.count(matches) > 1 { fail Problem.repeated(wanted) }
   rows[try rows.find_where(matches)]
 }
 
 pub fn required_row<T: Copy>(rows: [T], wanted: Row, matches: pure fn(T) -> Bool) -> T {
+  claim succeeds == (rows.count(matches) == 1)
+
   optional_row(rows, wanted, matches) else fail Problem.missing(wanted)
 }

@@ -61,6 +61,8 @@ pub fn Record.check_dates(self) {
 
 // The year of retirement, or of the last entry if that's later.
 pub fn Record.last_year(self) -> Year {
+  claim result >= @retires.year
+
   var last = @retires.year
   for row in @earnings { last = max(last, row.year) }
   for care in @caregiving { last = max(last, care.to) }

@@ -14,8 +14,22 @@ pub data ResidenceRules {
 
 pub type MonthCount = Int where 0 <= it <= 12
 
+// A month counts if it's at one of the scheme's ages, before retirement, and within some stay.
+pub spec fn ResidenceRules.counts(self, record: Record, year: Int, month: Int) -> Bool {
+  at = 12 * year + month
+  @ages.from <= year - record.born.year <= @ages.to
+    and at < ordinal(record.retires)
+    and any stay in record.residence {
+      ordinal(stay.from) <= at and if stay.to is some(to) { at <= ordinal(to) } else { true }
+    }
+}
+
+pub spec fn ordinal(month: YearMonth) -> Int { 12 * month.year + month.month }
+
 // Goes through the calendar and not the stays, so that stays which overlap count a month once.
 pub fn ResidenceRules.months_in(self, record: Record, year: Year) -> MonthCount {
+  claim result == range_list(1, 13).count(month => @counts(record, year, month))
+
   if not @ages.has(year - record.born.year) { return 0 }
   var count = 0
   for number in 1..13 {

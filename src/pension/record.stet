@@ -55,7 +55,7 @@ pub fn Record.check_dates(self) {
   }
 
   for stay in @residence {
-    if stay.from.year < @born.year { fail Problem.before_birth(stay.from.year) }
+    if stay.from < @born { fail Problem.before_birth(stay.from.year) }
   }
 }
 

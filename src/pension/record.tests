@@ -1,4 +1,4 @@
-import ./fixtures { month, sample_record }
+import ./fixtures { month, person, sample_record }
 
 fn refusal(right: Str, wrong: Str) -> Text {
   _ = Record.from_json(sample_record.replace(right, wrong)) catch e { return "{e}" }
@@ -18,4 +18,17 @@ test "a mistake in a record is refused, with its place" {
   expect refusal("1994-12", "1991-07") == "\"residence[0]\": `from` is after `to`"
   expect refusal(`"to": 1994`, `"to": 1992`) == "\"caregiving[0]\": `from` is after `to`"
   expect refusal("2022-06", "1922-06") == "`retires` is before `born`"
+}
+
+test "a stay or care from before the birth is refused" {
+  person([]).check_dates()
+  expect Record {
+    ..person([]),
+    residence: [Stay { from: month("1958-03") }],
+  }.check_dates() fails Problem.before_birth(1958)
+
+  expect Record {
+    ..person([]),
+    caregiving: [Caregiving { kind: :child, from: 1957, to: 1990 }],
+  }.check_dates() fails Problem.before_birth(1957)
 }

@@ -47,6 +47,7 @@ fn mark_highest(values: [Kroner], wanted: Size) -> List<Bool> {
 
   var chosen = List.filled(values.size, false)
   for round in 0..wanted {
+    // Each round adds the best year that's left, so the chosen ones stay the highest.
     invariant are_highest(values, chosen)
     invariant chosen.count(is_chosen => is_chosen) == round
 

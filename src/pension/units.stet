@@ -27,6 +27,8 @@ pub fn times(amount: Kroner, factor: FourPlaces) -> Kroner {
 }
 
 pub fn in_kroner(multiple: Multiple, base_amount: BaseAmount) -> Kroner {
+  claim -5_000 < result * 10_000 - multiple.units * base_amount <= 5_000
+
   times(base_amount, multiple)
 }
 

@@ -2,3 +2,93 @@
 
 A library that builds a monthly pension from lifetime earnings and explains it year by year, and a
 small command that drives it.
+
+    stet build
+    tmp/main examples/scheme.json examples/record.json
+    tmp/main examples/scheme.json examples/record.json --json
+
+The report lists the components, then each formula with its figures, and then what each year adds.
+[examples/report.txt](examples/report.txt) has all of it.
+
+    Basic pension       3 185  40% of 7 963 (old formula)
+    Best years          5 550  40% of 13 876 (old formula)
+    All years          10 622  60% of 17 703 (new formula)
+    Retirement age     -3 097  19 357 × 0.84 = 16 260, at 63 years 3 months
+    Guaranteed top-up       0  the minimum is 15 066
+    Monthly pension    16 260
+
+**The sample scheme's figures aren't official.** Supply the agency's own tables. The command exits
+with 1 if it refuses the scheme or the record, 2 for a wrong argument or a file that it can't read,
+and 3 if output was lost.
+
+## How the pension is calculated
+
+G is the base amount (grunnbeløpet). Names such as `floor` are fields of
+[the scheme](examples/scheme.json). Each amount is rounded to the nearest krone, with a half going
+up, before the next step uses it, so that the report can be redone on a calculator.
+
+1. **A year's value** is its earnings × G in the valuation `year` ÷ G in that year, or its care
+   credit (`level` G) if that's higher. A year counts if it's within `earning_ages` and before the
+   year of retirement.
+2. **Best years.** Of the years above `floor` G, the `best_years` highest are used. Each accrues
+   `rate` of its value from `floor` to `bend` G, and `upper_rate` from there to `ceiling` G. Their
+   average is a year's pension, cut in proportion if fewer than `full_years` are above the floor.
+   The old formula also pays `basic_pension` G a year, in proportion to residence.
+3. **All years.** Every year accrues `rate` of its value up to `ceiling` G. The total ÷ the cohort's
+   `divisor` is a year's pension.
+4. **The blend** is the birth cohort's `new_share` of the new formula, and the rest from the old.
+5. **Retirement age** multiplies the blend by a factor from `age_factors`, which moves in equal
+   monthly steps between birthdays.
+6. **The top-up** lifts the result to the minimum: `full_minimum` kroner a month in proportion to
+   residence, rounded up. Residence counts at the scheme's `ages` until retirement, up to
+   `full_years`. Less than `qualifying_years` earns no minimum and no basic pension.
+
+[The record](examples/record.json) gives the months of birth and retirement, one earnings total for
+each year in that year's whole kroner, years of care for a `child` or an `adult`, and months of
+residence. A period includes both ends, and a stay with no `to` goes on. For an estimate with future
+earnings, add forecasts of G to `base_amounts`.
+
+## As a library
+
+The library is the folder src/pension, and it touches no files. Build a `Scheme` and a `Record` as
+plain values, or read them from JSON. This goes in a file in src:
+
+```stet
+import ./pension/estimate { estimate_pension }
+import ./pension/record { Record }
+import ./pension/scheme { Scheme }
+
+pub fn describe(scheme_json: [u8], record_json: [u8]) -> Text {
+  estimate = estimate_pension(Scheme.from_json(scheme_json), Record.from_json(record_json))
+  best = estimate.years.filter(line => line.is_best).map(line => line.valued.year)
+  "{estimate.monthly} kr a month, and the best years are {best}"
+}
+```
+
+`estimate_pension` fails with a `Problem` if a row that it needs is missing or repeated, or if an
+entry is from before the birth. `report.explain` writes the report.
+
+## What's proved, and what's tested
+
+Proved, for every scheme and record that gets an estimate:
+
+- No year is listed twice, and none that's left out of the best years is worth more than one of them.
+  There are as many best years as the scheme takes, or as are above its floor if that's fewer,
+  and no other year is paid by that formula.
+- A year's value is the higher of its revalued earnings and its care credit, and adding care to a
+  record never lowers it.
+- The five components add up to the monthly pension, to the krone.
+- The pension is never below the minimum that residence has earned, and a top-up goes no further
+  than that. Each month of residence counts once, however many stays cover it.
+- The years' contributions add up to the components Best years and All years.
+
+It's also proved that the calculation never overflows or crashes, and that looking up a row is
+refused if two match, or if none does and one is needed.
+
+Only tested:
+
+- The amounts that revaluation, care credits, the two formulas, the blend and the age factor give,
+  and that valid input gets an estimate. They're compared with examples worked by hand, and with a
+  separate model on generated lives.
+- That more care, earnings or residence never lowers the monthly pension as a whole.
+- Reading and writing JSON, the report's text, and the command.

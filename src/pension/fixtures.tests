@@ -81,3 +81,12 @@ pub fn round_scheme() -> Scheme {
 
 pub const sample_scheme: [u8] = embed "../../examples/scheme.json"
 pub const sample_record: [u8] = embed "../../examples/record.json"
+
+// One copy of the JSON for each name in it, with an x added to that name alone.
+pub fn misspellings(source: [u8]) -> List<(Text, Text)> {
+  parts = source.utf8_lossy().split_text(`":`).map(part => "{part}")
+  List.filled_by(parts.size - 1, at => {
+    (_, name) = parts[at].cut_last('"')
+    ("{name else ""}", parts[..=at].join(`":`) + `x":` + parts[at + 1..].join(`":`))
+  })
+}

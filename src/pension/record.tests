@@ -1,9 +1,11 @@
-import ./fixtures { month, person, sample_record }
+import ./fixtures { misspellings, month, person, sample_record }
 
-fn refusal(right: Str, wrong: Str) -> Text {
-  _ = Record.from_json(sample_record.replace(right, wrong)) catch e { return "{e}" }
+fn refusal_of(source: [u8]) -> Text {
+  _ = Record.from_json(source) catch e { return "{e}" }
   "accepted"
 }
+
+fn refusal(right: Str, wrong: Str) -> Text { refusal_of(sample_record.replace(right, wrong)) }
 
 test "a record is read, with a stay that hasn't ended" {
   expect Record.from_json(sample_record).residence
@@ -31,4 +33,24 @@ test "a stay or care from before the birth is refused" {
     ..person([]),
     caregiving: [Caregiving { kind: :child, from: 1957, to: 1990 }],
   }.check_dates() fails Problem.before_birth(1957)
+}
+
+test "every name in a record is refused if it's misspelled" {
+  for (name, source) in misspellings(sample_record) {
+    expect refusal_of(source).contains("{name}x isn't allowed here")
+  }
+}
+
+// A lenient reader skips a misspelled name, and so sees a record that lacks the real one.
+test "nothing in a record has a default but the end of a stay, and caregiving" {
+  optional = misspellings(sample_record)
+    .filter(((_, source)) => { json.try_decode<Record>(source) is not none })
+
+  expect optional.map(((name, _)) => name) == ["to", "caregiving"]
+}
+
+test "a figure that's given twice, or in part of a krone, is refused" {
+  expect refusal("21000", `21000, "amount": 5`) == `"earnings[0].amount": appears twice`
+  expect refusal(`"born"`, `"earnings": [], "born"`) == `"earnings": appears twice`
+  expect refusal("21000", "21000.5") == `"earnings[0].amount": must be a whole number`
 }

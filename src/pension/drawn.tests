@@ -1,0 +1,149 @@
+// Draws a whole scheme and a life under it from a seed. Every figure varies, the valuation year
+// too, and the tables have each row that the life needs.
+import random { Rng }
+import time { YearMonth }
+import ./all_years { NewFormula }
+import ./best_years { OldFormula }
+import ./record { CareKind, Caregiving, Earnings, Record, Stay }
+import ./residence { ResidenceRules }
+import ./scheme { AgeFactor, Cohort, Scheme }
+import ./units { Ages, FourPlaces }
+import ./valuation { BaseAmountRow, CareCredit, Valuation }
+
+// No entry in a record is at a higher age than this.
+const oldest = 90
+
+pub fn between(edit rng: Rng, low: Int, high: Int) -> Int { low + rng.below(high - low + 1) }
+
+// Often one of the two ends.
+fn figure(edit rng: Rng, low: Int, high: Int) -> Int {
+  match rng.below(12) {
+    0 => low
+    1 => high
+    else => between(edit rng, low, high)
+  }
+}
+
+fn rate(edit rng: Rng) -> FourPlaces { FourPlaces.units(figure(edit rng, 0, 10_000)) }
+
+// Often a whole number, so that years tie, and land on the formulas' bounds.
+fn multiple(edit rng: Rng, most: Int) -> FourPlaces {
+  units = figure(edit rng, 0, most * 10_000)
+  FourPlaces.units(if rng.below(2) == 0 { units - units % 10_000 } else { units })
+}
+
+fn ages(edit rng: Rng) -> Ages {
+  Ages { from: figure(edit rng, 0, 30), to: figure(edit rng, 30, oldest) }
+}
+
+// G may fall as well as rise. If it's only a few kroner, rounding decides much of the answer.
+fn valuation(edit rng: Rng, born: Int) -> Valuation {
+  low = [1, 50, 100_000, 100_000, 5_000_000][rng.below(5)]
+  var base_amounts = List<BaseAmountRow>()
+  for year in born - 10..=born + oldest + 10 {
+    base_amounts.push(BaseAmountRow { year, amount: between(edit rng, low, 2 * low) })
+  }
+
+  var care_credits = List<CareCredit>()
+  for kind in CareKind.all {
+    change = born + between(edit rng, 1, oldest)
+    care_credits.push(CareCredit { kind, from: born, to: change - 1, level: multiple(edit rng, 8) })
+    care_credits.push(CareCredit { kind, from: change, level: multiple(edit rng, 8) })
+  }
+
+  rng.shuffle(edit base_amounts)
+  rng.shuffle(edit care_credits)
+  Valuation { year: base_amounts[0].year, base_amounts, earning_ages: ages(edit rng), care_credits }
+}
+
+fn old_formula(edit rng: Rng) -> OldFormula {
+  full_years = figure(edit rng, 1, 50)
+  floor = multiple(edit rng, 3)
+  bend = floor + multiple(edit rng, 6)
+  OldFormula {
+    basic_pension: multiple(edit rng, 3),
+    best_years: figure(edit rng, 1, full_years),
+    full_years,
+    floor,
+    bend,
+    ceiling: bend + multiple(edit rng, 6),
+    rate: rate(edit rng),
+    upper_rate: rate(edit rng),
+  }
+}
+
+fn scheme(edit rng: Rng, born: Int) -> Scheme {
+  from = born - rng.below(3)
+  to = born + rng.below(3)
+  var cohorts = List<Cohort>()
+  for (first, last) in [(from - 5, from - 1), (from, to), (to + 1, to + 5)] {
+    divisor = FourPlaces.units(figure(edit rng, 10_000, 300_000))
+    cohorts.push(Cohort { from: first, to: last, new_share: rate(edit rng), divisor })
+  }
+
+  var age_factors = List<AgeFactor>()
+  for age in 0..=oldest {
+    age_factors.push(AgeFactor { age, factor: multiple(edit rng, 3) })
+  }
+
+  rng.shuffle(edit cohorts)
+  rng.shuffle(edit age_factors)
+  tables = valuation(edit rng, born)
+  full_years = figure(edit rng, 1, 50)
+  Scheme {
+    name: "Drawn figures",
+    valuation: tables,
+    old_formula: old_formula(edit rng),
+    new_formula: NewFormula { rate: rate(edit rng), ceiling: multiple(edit rng, 12) },
+    cohorts,
+    age_factors,
+    residence: ResidenceRules {
+      ages: ages(edit rng),
+      qualifying_years: figure(edit rng, 0, full_years),
+      full_years,
+      full_minimum: figure(edit rng, 0, tables.base_amounts[0].amount),
+    },
+  }
+}
+
+fn later(month: YearMonth, months: Int) -> YearMonth {
+  month.plus_months(months) else panic("a drawn life ends before 9999")
+}
+
+pub fn draw_care(edit rng: Rng, born: YearMonth) -> Caregiving {
+  age = between(edit rng, 0, oldest)
+  Caregiving {
+    kind: CareKind.all[rng.below(2)],
+    from: born.year + age,
+    to: born.year + min(age + rng.below(15), oldest),
+  }
+}
+
+pub fn draw_stay(edit rng: Rng, born: YearMonth) -> Stay {
+  from = later(born, figure(edit rng, 0, 70 * 12))
+  Stay { from, to: if rng.below(4) == 0 { none } else { later(from, figure(edit rng, 0, 240)) } }
+}
+
+fn record(edit rng: Rng, born: YearMonth, tables: Valuation) -> Record {
+  earning_percent = figure(edit rng, 0, 100)
+  var earnings = List<Earnings>()
+  for row in tables.base_amounts {
+    if not (0 <= row.year - born.year <= oldest) or rng.below(100) >= earning_percent { continue }
+    amount = multiple(edit rng, 14).units * row.amount / 10_000
+    earnings.push(Earnings { year: row.year, amount })
+  }
+
+  var caregiving = List<Caregiving>(), residence = List<Stay>()
+  for _ in 0..rng.below(5) { caregiving.push(draw_care(edit rng, born)) }
+  for _ in 0..rng.below(5) { residence.push(draw_stay(edit rng, born)) }
+  youngest = if rng.below(8) == 0 { 0 } else { 55 * 12 }
+  retires = later(born, figure(edit rng, youngest, 80 * 12))
+  Record { born, retires, earnings, caregiving, residence }
+}
+
+pub fn draw_case(edit rng: Rng) -> (Scheme, Record) {
+  born = YearMonth { year: between(edit rng, 1880, 2060), month: between(edit rng, 1, 12) }
+  drawn = scheme(edit rng, born.year)
+  life = record(edit rng, born, drawn.valuation)
+  (drawn, life)
+}

@@ -1,13 +1,14 @@
+import random
+import ./drawn { draw_case }
 import ./estimate { estimate_pension }
-import ./fixtures { month, person, round_scheme, sample_record, sample_scheme }
+import ./fixtures { month, person, round_scheme }
 import ./record { Caregiving, Record }
+import ./scheme { AgeFactor }
+
+const long_life_report: Str = embed "long_life_report.txt"
 
 fn report(scheme: Scheme, record: Record) -> Text {
   explain(scheme, estimate_pension(scheme, record))
-}
-
-fn sample_report() -> Text {
-  report(Scheme.from_json(sample_scheme), Record.from_json(sample_record))
 }
 
 // The line for a year, without its padding.
@@ -40,4 +41,170 @@ test "an empty record is explained too" {
 test "a scheme's name can't forge a line or control the terminal" {
   text = report(Scheme { ..round_scheme(), name: "a\nb\u{1b}" }, person([]))
   expect text.lines()[1] == "a\u{fffd}b\u{fffd}"
+}
+
+// Unlike the sample, this person has a top-up, and more years and residence than can count. The 45
+// years from 1982 are each worth 120,000, but for 2001, which care lifts to 400,000.
+test "a long life on low pay is explained" {
+  var earnings: List<(Int, Int)> = [(1970, 500), (2028, 900), (2029, 700)]
+  for year in 1982..2027 { earnings.push((year, 30_000 << ((year - 1970) / 20))) }
+  record = Record {
+    ..person(earnings),
+    retires: month("2029-04"),
+    caregiving: [Caregiving { kind: :child, from: 2001, to: 2001 }],
+  }
+
+  var scheme = round_scheme()
+  scheme.old_formula.full_years = 40
+  scheme.residence.full_minimum = 25_000
+  scheme.age_factors.push(AgeFactor { age: 71, factor: 1.2 })
+  expect report(scheme, record) == long_life_report
+}
+
+// The numbers in a line, in order. One space between digits sets thousands apart, and a dash by
+// itself is 0.
+fn numbers(line: Str) -> List<FourPlaces> {
+  var found = List<FourPlaces>(), digits = ""
+  padded = "{line}  "
+  for at, byte in padded.bytes {
+    is_inside =
+      byte is ' ' | '.' and not digits.is_empty() and padded.get(at + 1) is some('0'..='9')
+    if byte is '0'..='9' | '-' or is_inside {
+      if byte != ' ' { digits.push_char(Char(byte)) }
+    } else if not digits.is_empty() {
+      found.push(if digits == "-" { 0 } else { FourPlaces.read(digits) else panic("not a number") })
+      digits.clear()
+    }
+  }
+
+  found
+}
+
+expect numbers("-3 097  19 357 × 0.84, 5/40  -  7.") == [-3_097, 19_357, 0.84, 5, 40, 0, 7]
+
+// The numbers on the line with this label, in the part of the report with this heading.
+fn printed(text: Str, heading: Str, label: Str) -> List<FourPlaces> {
+  (_, part) = text.cut_text(heading)
+  line = (part else "").lines().first_where(each => each.starts_with(label)) else return []
+  numbers(line[label.size..])
+}
+
+// What a calculator gives, to the nearest krone.
+fn quotient(above: [FourPlaces], below: [FourPlaces]) -> FourPlaces {
+  var top: i128 = 1, bottom: i128 = 1
+  for factor in above {
+    top *= factor.units
+    bottom *= 10_000
+  }
+
+  for divisor in below {
+    top *= 10_000
+    bottom *= divisor.units
+  }
+
+  FourPlaces(Int((2 * top + bottom) / (2 * bottom)))
+}
+
+fn drawn_report(seed: Int) -> (Scheme, Estimate, Text) {
+  var rng = random.new(seed)
+  (scheme, record) = draw_case(edit rng)
+  (scheme, estimate_pension(scheme, record), report(scheme, record))
+}
+
+test "the printed components add up, and can be redone on a calculator" (seed: Int) {
+  (scheme, estimate, text) = drawn_report(seed)
+  var blend: FourPlaces = 0
+  for label in ["Basic pension", "Best years", "All years"] {
+    [amount, share, full] = printed(text, "COMPONENTS", label) else panic("no line for {label}")
+    expect amount == quotient([share, full], [100])
+    expect full == printed(text, "FORMULAS", label)[0]
+    blend += amount
+  }
+
+  [change, before, factor, after, ..] =
+    printed(text, "COMPONENTS", "Retirement age") else panic("no line for the age")
+  expect (before, after, change) == (blend, quotient([blend, factor], []), after - blend)
+  expect months_of(printed(text, "COMPONENTS", "Retirement age")[4..])
+    == FourPlaces(estimate.working.age_in_months)
+
+  [top_up, minimum] = printed(text, "COMPONENTS", "Guaranteed top-up") else panic("no top-up")
+  monthly = FourPlaces(estimate.monthly)
+  expect blend + change + top_up == monthly
+  expect max(after, minimum) == monthly
+  expect minimum == printed(text, "FORMULAS", "Minimum")[0]
+  expect printed(text, "COMPONENTS", "Monthly pension") == [monthly]
+  expect numbers(text.lines()[0]) == [monthly]
+  expect numbers(text.lines()[2])
+    == [FourPlaces(scheme.valuation.year), FourPlaces(estimate.working.base_amount)]
+}
+
+// Years, and then months if there are any.
+fn months_of(age: [FourPlaces]) -> FourPlaces { age[0] * 12 + (age.get(1) else 0) }
+
+test "the printed formulas can be redone on a calculator" (seed: Int) {
+  (scheme, estimate, text) = drawn_report(seed)
+  g = FourPlaces(estimate.working.base_amount)
+  [basic, multiple, months, full, 12] = printed(text, "FORMULAS", "Basic pension") else {
+    panic("no line for the basic pension")
+  }
+
+  expect basic == quotient([quotient([multiple, g], []), months], [full, 12])
+
+  best = printed(text, "FORMULAS", "Best years")
+  if best is [amount, accrued, used, above, career, _, 12] {
+    expect amount == quotient([accrued, above], [used, career, 12])
+    expect best[5] == scheme.old_formula.floor
+  } else {
+    expect best == [0, scheme.old_formula.floor] and estimate.working.qualifying_years == 0
+  }
+
+  [all, balance, divisor, 12] = printed(text, "FORMULAS", "All years") else panic("no balance")
+  expect all == quotient([balance], [divisor, 12])
+
+  minimum = printed(text, "FORMULAS", "Minimum")
+  expect minimum[2..] == [months, full]
+  expect minimum[0] == FourPlaces((minimum[1].units / 10_000 * months.units).ceil_div(full.units))
+
+  residence = printed(text, "FORMULAS", "Residence is")
+  expect months_of(residence[..residence.size - 2]) == FourPlaces(estimate.working.resident_months)
+  expect residence.last_items(2)
+    == [FourPlaces(scheme.residence.qualifying_years), FourPlaces(scheme.residence.full_years)]
+}
+
+test "the printed years add up to the printed totals, and each says how it counted" (seed: Int) {
+  (_, estimate, text) = drawn_report(seed)
+  (_, listing) = text.cut_text("YEAR BY YEAR")
+  var totals = List.filled(10, FourPlaces(0))
+  for line in estimate.years {
+    valued = line.valued
+    row = (listing else "").lines().first_where(each => each.starts_with("{valued.year}  ")) else {
+      expect line.resident_months == 0 and valued.earnings == 0 and not valued.gave_care
+      continue
+    }
+
+    figures = numbers(row)
+    expect figures[2..6]
+      == [valued.earnings, valued.revalued, valued.care_credit, valued.value].map(
+        amount => FourPlaces(amount)
+      )
+    for column, figure in figures { totals[column] += figure }
+
+    expect row.contains("best year") == line.is_best
+    expect row.contains("too young to earn") == (valued.standing == :too_young)
+    expect row.contains("too old to earn") == (valued.standing == :too_old)
+    expect row.contains("retired, so earns nothing") == (valued.standing == :retired)
+    expect row.contains("lifted by care") == (valued.care_credit > valued.revalued)
+    expect row.contains("care adds nothing")
+      == (valued.standing == :counted
+        and valued.gave_care
+        and valued.care_credit <= valued.revalued)
+  }
+
+  expect totals[1] == FourPlaces(estimate.working.resident_months)
+  expect totals[7] == printed(text, "COMPONENTS", "Best years")[0]
+  expect totals[8] == printed(text, "FORMULAS", "All years")[1]
+  expect totals[9] == printed(text, "COMPONENTS", "All years")[0]
+  if estimate.working.qualifying_years > 0 {
+    expect totals[6] == printed(text, "FORMULAS", "Best years")[1]
+  }
 }

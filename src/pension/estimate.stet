@@ -134,6 +134,16 @@ pub fn estimate_pension(scheme: Scheme, record: Record) -> Estimate {
     every line in result.years { line.valued.is_valued_fairly() }
   }
 
+  // The years show all of the record's earnings and care, at what the tables say they're worth.
+  claim if succeeds { record.ends_before(record.born.year + result.years.size) }
+  claim if succeeds {
+    result.working.base_amount == scheme.valuation.g(scheme.valuation.year)
+  }
+
+  claim if succeeds {
+    every line in result.years { scheme.valuation.agrees_with(record, line.valued) }
+  }
+
   // The best years are the highest, and as many as the scheme takes of those above its floor.
   claim if succeeds {
     are_highest(result.years.map(line => line.valued.value), result.years.map(line => line.is_best))

@@ -31,12 +31,24 @@ pub Record is Json
 // An unknown name is refused, since a misspelled "caregiving" would otherwise cost its credits.
 pub fn Record.from_json(source: [u8]) -> Record { json.decode_strict<Record>(source) }
 
+pub spec fn Record.earned(self, year: Int) -> Int {
+  @earnings.first_where(row => row.year == year)?.amount else 0
+}
+
+pub spec fn Record.cared(self, kind: CareKind, year: Int) -> Bool {
+  any care in @caregiving { care.kind == kind and care.from <= year <= care.to }
+}
+
 pub fn Record.earnings_in(self, year: Year) -> Income {
+  claim if succeeds { result == @earned(year) }
+
   row = optional_row(@earnings, :earnings(year), each => each.year == year) else return 0
   row.amount
 }
 
 pub fn Record.gave_care(self, kind: CareKind, year: Year) -> Bool {
+  claim result == @cared(kind, year)
+
   @caregiving.any(care => care.kind == kind and care.from <= year <= care.to)
 }
 
@@ -59,9 +71,14 @@ pub fn Record.check_dates(self) {
   }
 }
 
+pub spec fn Record.ends_before(self, year: Int) -> Bool {
+  (every row in @earnings { row.year < year }) and every care in @caregiving { care.to < year }
+}
+
 // The year of retirement, or of the last entry if that's later.
 pub fn Record.last_year(self) -> Year {
   claim result >= @retires.year
+  claim @ends_before(result + 1)
 
   var last = @retires.year
   for row in @earnings { last = max(last, row.year) }

@@ -18,15 +18,26 @@ pub type FourPlaces = Decimal(4)
 // How many of its `units` a FourPlaces of 1 has.
 pub const one = 10_000
 
+// How claims say "to the nearest krone, with a half going up". No code shares these two.
+pub spec fn nearest(amount: Int, divisor: Int) -> Int {
+  if divisor <= 0 { 0 } else { (2 * amount + divisor) / (2 * divisor) }
+}
+
+pub spec fn scaled(amount: Int, factor: FourPlaces) -> Int {
+  nearest(amount * factor.units, 10_000)
+}
+
 // Multiplies to the nearest krone.
 pub fn times(amount: Kroner, factor: FourPlaces) -> Kroner {
   require factor >= 0
+  claim result == scaled(amount, factor)
   claim if factor <= 1 { result <= amount }
 
   divide(amount * factor.units, one)
 }
 
 pub fn in_kroner(multiple: Multiple, base_amount: BaseAmount) -> Kroner {
+  claim result == scaled(base_amount, multiple)
   claim -5_000 < result * 10_000 - multiple.units * base_amount <= 5_000
 
   times(base_amount, multiple)
@@ -50,6 +61,7 @@ pub fn Ages.has(self, age: Int) -> Bool { @from <= age <= @to }
 // Divides to the nearest whole number. A half goes up.
 pub fn divide(amount: Int, divisor: Int) -> Int {
   require amount >= 0, divisor >= 1
+  claim result == nearest(amount, divisor)
   claim -divisor < 2 * (result * divisor - amount) <= divisor
   claim 0 <= result <= amount
 

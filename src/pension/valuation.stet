@@ -2,7 +2,9 @@
 import time { Year }
 import ./problem { required_row }
 import ./record { CareKind, Record }
-import ./units { Ages, BaseAmount, Income, Kroner, Multiple, divide, in_kroner, max_years }
+import ./units {
+  Ages, BaseAmount, Income, Kroner, Multiple, divide, in_kroner, max_years, nearest, scaled,
+}
 
 pub data BaseAmountRow { year: Year, amount: BaseAmount }
 
@@ -33,7 +35,52 @@ pub data ValuedYear {
 // A credit lifts a year up to its level, and never lowers it.
 pub spec fn ValuedYear.is_valued_fairly(self) -> Bool { @value == max(@revalued, @care_credit) }
 
+// G in a year. This is 0 if the table has no row for it, but no estimate is given that needs one.
+pub spec fn Valuation.g(self, year: Int) -> Int {
+  @base_amounts.first_where(row => row.year == year)?.amount else 0
+}
+
+pub spec fn Valuation.counts(self, record: Record, year: Int) -> Bool {
+  @earning_ages.from <= year - record.born.year <= @earning_ages.to and year < record.retires.year
+}
+
+pub spec fn Valuation.due_for_earnings(self, record: Record, year: Int) -> Int {
+  if @counts(record, year) { nearest(record.earned(year) * @g(@year), @g(year)) } else { 0 }
+}
+
+pub spec fn Valuation.due_for_kind(self, record: Record, kind: CareKind, year: Int) -> Int {
+  if not (@counts(record, year) and record.cared(kind, year)) { return 0 }
+  credit =
+    @care_credits.first_where(row => row.kind == kind and row.from <= year <= row.to) else return 0
+  scaled(@g(@year), credit.level)
+}
+
+pub spec fn Valuation.due_for_care(self, record: Record, year: Int) -> Int {
+  max(@due_for_kind(record, :child, year), @due_for_kind(record, :adult, year))
+}
+
+// Everything that's shown for a year is what the record and the tables say.
+pub spec fn Valuation.agrees_with(self, record: Record, shown: ValuedYear) -> Bool {
+  opaque
+
+  year = shown.year
+  is_reason_true = match shown.standing {
+    :counted => @counts(record, year)
+    :too_young => year - record.born.year < @earning_ages.from
+    :too_old => year - record.born.year > @earning_ages.to
+    :retired => year >= record.retires.year
+  }
+
+  is_reason_true
+    and shown.earnings == record.earned(year)
+    and shown.gave_care == (record.cared(:child, year) or record.cared(:adult, year))
+    and shown.revalued == @due_for_earnings(record, year)
+    and shown.care_credit == @due_for_care(record, year)
+}
+
 pub fn Valuation.base_amount_in(self, year: Year) -> BaseAmount {
+  claim if succeeds { result == @g(year) }
+
   required_row(@base_amounts, :base_amount(year), row => row.year == year).amount
 }
 
@@ -72,6 +119,7 @@ fn Valuation.credit_for(self, kind: CareKind, year: Year) -> CareCredit {
 
 fn Valuation.value_year(self, record: Record, year: Year) -> ValuedYear {
   claim if succeeds { result.year == year and result.is_valued_fairly() }
+  claim if succeeds { @agrees_with(record, result) }
 
   standing = @standing(record, year)
   earnings = record.earnings_in(year)
@@ -118,6 +166,13 @@ pub fn Valuation.value_life(self, record: Record) -> List<ValuedYear> {
   claim if succeeds {
     every each in result { each.is_valued_fairly() }
   }
+
+  claim if succeeds {
+    every each in result { @agrees_with(record, each) }
+  }
+
+  // No earnings or care are left off the end.
+  claim if succeeds { record.ends_before(record.born.year + result.size) }
 
   record.check_dates()
   var years = List<ValuedYear>()

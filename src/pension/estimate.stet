@@ -3,6 +3,7 @@
 import json { Json }
 import ./all_years { Divisor }
 import ./best_years { are_highest }
+import ./problem { Problem }
 import ./record { Record }
 import ./residence { MonthCount }
 import ./scheme { Factor, Scheme }
@@ -98,6 +99,12 @@ fn share_out(amount: Kroner, accruals: [Accrual]) -> List<Contribution> {
 // Fails with a Problem if a figure that it needs is missing or given twice.
 pub fn estimate_pension(scheme: Scheme, record: Record) -> Estimate {
   claim never panics
+
+  // An estimate is refused exactly when something is wrong, and the reason that's given is true.
+  claim if fails problem { scheme.has_problem(record, problem) }
+  claim if succeeds {
+    every problem: Problem { not scheme.has_problem(record, problem) }
+  }
 
   // The components add up to the pension.
   claim if succeeds {

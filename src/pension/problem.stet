@@ -32,6 +32,11 @@ fn Row.description(self) -> Text {
   }
 }
 
+// The problem says of this row what's so, when this many rows match.
+pub spec fn Problem.is_about(self, row: Row, matching: Int) -> Bool {
+  (self == :missing(row) and matching == 0) or (self == :repeated(row) and matching > 1)
+}
+
 // Finds the row that matches, if any does. Two are refused, since either might be the right one.
 pub fn optional_row<T: Copy>(rows: [T], wanted: Row, matches: pure fn(T) -> Bool) -> T? {
   claim fails == (rows.count(matches) > 1)

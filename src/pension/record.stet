@@ -56,8 +56,20 @@ pub fn Record.was_resident(self, month: YearMonth) -> Bool {
   @residence.any(stay => stay.from <= month <= (stay.to else month))
 }
 
+// Some entry that starts in this year is from before the birth.
+pub spec fn Record.is_unborn_in(self, year: Int) -> Bool {
+  (year < @born.year and any row in @earnings { row.year == year })
+    or (year < @born.year and any care in @caregiving { care.from == year })
+    or any stay in @residence { stay.from < @born and stay.from.year == year }
+}
+
 // An entry from before the birth means that one of the two dates is mistyped.
 pub fn Record.check_dates(self) {
+  claim if fails problem { problem is :before_birth(year) and @is_unborn_in(year) }
+  claim if succeeds {
+    every year: Year { not @is_unborn_in(year) }
+  }
+
   for row in @earnings {
     if row.year < @born.year { fail Problem.before_birth(row.year) }
   }

@@ -3,8 +3,9 @@ import json { Json }
 import time { Year }
 import ./all_years { Divisor, NewFormula }
 import ./best_years { OldFormula }
-import ./problem { required_row }
-import ./residence { ResidenceRules }
+import ./problem { Problem, required_row }
+import ./record { Record }
+import ./residence { ResidenceRules, ordinal }
 import ./units { Age, FourPlaces, Rate, divide }
 import ./valuation { Valuation }
 
@@ -31,8 +32,32 @@ pub data Cohort { from: Year, to: Year, new_share: Rate, divisor: Divisor }
 pub data AgeFactor { age: Age, factor: Factor }
 pub type Factor = FourPlaces where 0 <= it <= 10
 
+// Every reason that there is to refuse an estimate.
+pub spec fn Scheme.has_problem(self, record: Record, problem: Problem) -> Bool {
+  match problem {
+    :missing(:cohort(year)) | :repeated(:cohort(year)) =>
+      year == record.born.year and problem.is_about(:cohort(year), @cohort_rows(year))
+
+    // It takes a factor for each birthday that's less than a year from the retirement.
+    :missing(:age_factor(age)) | :repeated(:age_factor(age)) => -12
+        < ordinal(record.retires) - ordinal(record.born) - 12 * age
+        < 12
+      and problem.is_about(:age_factor(age), @factor_rows(age))
+
+    else => @valuation.has_problem(record, problem)
+  }
+}
+
+pub spec fn Scheme.cohort_rows(self, born: Int) -> Int {
+  @cohorts.count(row => row.from <= born <= row.to)
+}
+
+pub spec fn Scheme.factor_rows(self, age: Int) -> Int { @age_factors.count(row => row.age == age) }
+
 pub fn Scheme.cohort(self, born: Year) -> Cohort {
   claim if succeeds { @cohorts.has(result) and result.from <= born <= result.to }
+  claim if succeeds { @cohort_rows(born) == 1 }
+  claim if fails problem { problem.is_about(:cohort(born), @cohort_rows(born)) }
 
   required_row(@cohorts, :cohort(born), row => row.from <= born <= row.to)
 }
@@ -48,5 +73,8 @@ pub fn Scheme.age_factor(self, age_in_months: Size) -> Factor {
 }
 
 fn Scheme.factor_at(self, age: Int) -> Factor {
+  claim if succeeds { @factor_rows(age) == 1 }
+  claim if fails problem { problem.is_about(:age_factor(age), @factor_rows(age)) }
+
   required_row(@age_factors, :age_factor(age), row => row.age == age).factor
 }

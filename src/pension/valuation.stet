@@ -1,6 +1,6 @@
 // Gives each year of a life its value, in the kroner of one valuation year.
 import time { Year }
-import ./problem { required_row }
+import ./problem { Problem, required_row }
 import ./record { CareKind, Record }
 import ./units {
   Ages, BaseAmount, Income, Kroner, Multiple, divide, in_kroner, max_years, nearest, scaled,
@@ -78,8 +78,47 @@ pub spec fn Valuation.agrees_with(self, record: Record, shown: ValuedYear) -> Bo
     and shown.care_credit == @due_for_care(record, year)
 }
 
+// Every reason that there is to refuse to value a record's years. A row of the tables only matters
+// if the record needs it.
+pub spec fn Valuation.has_problem(self, record: Record, problem: Problem) -> Bool {
+  match problem {
+    :before_birth(year) => record.is_unborn_in(year)
+    :repeated(:earnings(year)) => record.earnings.count(row => row.year == year) > 1
+
+    :missing(:base_amount(year)) | :repeated(:base_amount(year)) => (year == @year
+        or (@counts(record, year) and record.earned(year) > 0))
+      and problem.is_about(:base_amount(year), @g_rows(year))
+
+    :missing(:care_credit(kind, year)) | :repeated(:care_credit(kind, year)) => @counts(
+      record, year,
+    )
+      and record.cared(kind, year)
+      and problem.is_about(:care_credit(kind, year), @credit_rows(kind, year))
+
+    else => false
+  }
+}
+
+pub spec fn Valuation.g_rows(self, year: Int) -> Int {
+  @base_amounts.count(row => row.year == year)
+}
+
+pub spec fn Valuation.credit_rows(self, kind: CareKind, year: Int) -> Int {
+  @care_credits.count(row => row.kind == kind and row.from <= year <= row.to)
+}
+
+// No row that this year takes is missing or repeated.
+spec fn Valuation.has_rows_for(self, record: Record, year: Int) -> Bool {
+  record.earnings.count(row => row.year == year) <= 1
+    and (not @counts(record, year)
+      or ((record.earned(year) == 0 or @g_rows(year) == 1)
+        and (not record.cared(:child, year) or @credit_rows(:child, year) == 1)
+        and (not record.cared(:adult, year) or @credit_rows(:adult, year) == 1)))
+}
+
 pub fn Valuation.base_amount_in(self, year: Year) -> BaseAmount {
-  claim if succeeds { result == @g(year) }
+  claim if succeeds { result == @g(year) and @g_rows(year) == 1 }
+  claim if fails problem { problem.is_about(:base_amount(year), @g_rows(year)) }
 
   required_row(@base_amounts, :base_amount(year), row => row.year == year).amount
 }
@@ -119,7 +158,8 @@ fn Valuation.credit_for(self, kind: CareKind, year: Year) -> CareCredit {
 
 fn Valuation.value_year(self, record: Record, year: Year) -> ValuedYear {
   claim if succeeds { result.year == year and result.is_valued_fairly() }
-  claim if succeeds { @agrees_with(record, result) }
+  claim if succeeds { @agrees_with(record, result) and @has_rows_for(record, year) }
+  claim if fails problem { @has_problem(record, problem) }
 
   standing = @standing(record, year)
   earnings = record.earnings_in(year)
@@ -173,6 +213,13 @@ pub fn Valuation.value_life(self, record: Record) -> List<ValuedYear> {
 
   // No earnings or care are left off the end.
   claim if succeeds { record.ends_before(record.born.year + result.size) }
+
+  claim if fails problem { @has_problem(record, problem) }
+
+  // G in the valuation year isn't looked up for a life with no earnings or care.
+  claim if succeeds and @g_rows(@year) == 1 {
+    every problem: Problem { not @has_problem(record, problem) }
+  }
 
   record.check_dates()
   var years = List<ValuedYear>()

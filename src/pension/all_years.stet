@@ -2,7 +2,7 @@
 // payment.
 import ./units {
   Accrual, BaseAmount, FourPlaces, Kroner, Multiple, Rate, divide, in_kroner, max_accrual,
-  max_years, one,
+  max_years, nearest, one, scaled,
 }
 
 // A year earns `rate` of its value up to `ceiling`.
@@ -14,6 +14,11 @@ pub type Divisor = FourPlaces where 1 <= it <= 100
 // What the formula gives. There is an accrual for each year.
 pub data AllYears { accruals: List<Accrual>, balance: Kroner, monthly: Kroner }
 
+// What a year of this value accrues, when the base amount is `g`.
+pub spec fn NewFormula.accrues(self, value: Int, g: Int) -> Int {
+  scaled(min(value, scaled(g, @ceiling)), @rate)
+}
+
 pub fn NewFormula.calculate(
   self,
   values: [Kroner],
@@ -24,6 +29,9 @@ pub fn NewFormula.calculate(
   claim never panics
   claim result.monthly <= result.accruals.sum() <= max_years * max_accrual
   claim result.accruals.size == values.size
+  claim every i in 0..values.size { result.accruals[i] == @accrues(values[i], base_amount) }
+  claim result.balance == result.accruals.sum()
+  claim result.monthly == nearest(result.balance * 10_000, 12 * divisor.units)
 
   ceiling = in_kroner(@ceiling, base_amount)
   accruals: List<Accrual> = values.map(value => divide(min(value, ceiling) * @rate.units, one))

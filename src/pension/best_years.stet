@@ -1,7 +1,7 @@
 // The old formula: a pension from the average of a person's best years.
 import ./units {
   Accrual, BaseAmount, Kroner, Multiple, Rate, YearCount, divide, in_kroner, max_accrual, max_years,
-  one,
+  nearest, one, scaled,
 }
 
 // A year qualifies if its value is above `floor`. It earns `rate` of the part from there to `bend`,
@@ -38,6 +38,23 @@ pub spec fn are_highest(values: [Kroner], chosen: [Bool]) -> Bool {
   }
 }
 
+// What a best year of this value accrues, when the base amount is `g`.
+pub spec fn OldFormula.accrues(self, value: Int, g: Int) -> Int {
+  opaque
+
+  floor = scaled(g, @floor)
+  bend = scaled(g, @bend)
+  if value <= floor { return 0 }
+  if value <= bend { return scaled(value - floor, @rate) }
+  above = min(value, scaled(g, @ceiling)) - bend
+  nearest((bend - floor) * @rate.units + above * @upper_rate.units, 10_000)
+}
+
+// Kroner a month, from what the best years accrued in all, and how many years are above the floor.
+pub spec fn OldFormula.pays(self, accrued: Int, qualifying: Int) -> Int {
+  nearest(accrued * min(qualifying, @full_years), min(qualifying, @best_years) * @full_years * 12)
+}
+
 // Marks the `wanted` highest values. With one mark for each year, none can be chosen twice.
 fn mark_highest(values: [Kroner], wanted: Size) -> List<Bool> {
   require wanted <= values.size
@@ -71,6 +88,8 @@ fn mark_highest(values: [Kroner], wanted: Size) -> List<Bool> {
 
 // The yearly pension that a whole career at this value would earn.
 fn OldFormula.accrual(self, value: Kroner, base_amount: BaseAmount) -> Accrual {
+  claim result == @accrues(value, base_amount)
+
   bend = in_kroner(@bend, base_amount)
   lower = part_between(value, in_kroner(@floor, base_amount), bend)
   upper = part_between(value, bend, in_kroner(@ceiling, base_amount))
@@ -86,11 +105,14 @@ pub fn OldFormula.calculate(self, values: [Kroner], base_amount: BaseAmount) -> 
   claim never panics
   claim result.monthly <= result.accruals.sum() <= max_years * max_accrual
   claim are_highest(values, result.is_best)
+  claim result.qualifying_years == values.count(value => value > scaled(base_amount, @floor))
   claim result.is_best.count(is_best => is_best) == min(@best_years, result.qualifying_years)
   claim result.accruals.size == values.size
   claim every i in 0..values.size {
-    result.accruals[i] == if result.is_best[i] { @accrual(values[i], base_amount) } else { 0 }
+    result.accruals[i] == if result.is_best[i] { @accrues(values[i], base_amount) } else { 0 }
   }
+
+  claim result.monthly == @pays(result.accruals.sum(), result.qualifying_years)
 
   floor = in_kroner(@floor, base_amount)
   qualifying_years = values.count(value => value > floor)

@@ -5,9 +5,9 @@ import ./all_years { Divisor }
 import ./best_years { are_highest }
 import ./problem { Problem }
 import ./record { Record }
-import ./residence { MonthCount }
+import ./residence { MonthCount, ordinal }
 import ./scheme { Factor, Scheme }
-import ./units { Accrual, BaseAmount, Kroner, Rate, divide, in_kroner, times }
+import ./units { Accrual, BaseAmount, Kroner, Rate, divide, in_kroner, nearest, scaled, times }
 import ./valuation { ValuedYear }
 
 pub type ComponentKind = basic_pension | best_years | all_years | age_adjustment | top_up
@@ -73,6 +73,61 @@ pub data Estimate {
 
 pub Estimate is Json
 
+// The next five say what each step of the calculation gives, as README.md does.
+pub spec fn Estimate.follows_old_formula(self, scheme: Scheme) -> Bool {
+  formula = scheme.old_formula
+  accrued = @years.sum(line => line.best_years.accrual)
+  @working.best_years_monthly == formula.pays(accrued, @working.qualifying_years)
+    and every line in @years {
+      line.best_years.accrual
+        == if line.is_best { formula.accrues(line.valued.value, @working.base_amount) } else { 0 }
+    }
+}
+
+pub spec fn Estimate.follows_new_formula(self, scheme: Scheme) -> Bool {
+  @working.balance == @years.sum(line => line.all_years.accrual)
+    and @working.all_years_monthly
+      == nearest(@working.balance * 10_000, 12 * @working.divisor.units)
+    and every line in @years {
+      line.all_years.accrual == scheme.new_formula.accrues(line.valued.value, @working.base_amount)
+    }
+}
+
+pub spec fn Working.follows_residence(self, scheme: Scheme) -> Bool {
+  rules = scheme.residence
+  full_basic = scaled(@base_amount, scheme.old_formula.basic_pension)
+  @credited_months == rules.credits(@resident_months)
+    and @basic_monthly == nearest(full_basic * @credited_months, 12 * rules.full_years * 12)
+    and rules.is_met_by(@minimum, @resident_months)
+    and (@minimum == 0 or not rules.is_met_by(@minimum - 1, @resident_months))
+}
+
+pub spec fn Estimate.follows_blend(self, scheme: Scheme, record: Record) -> Bool {
+  cohort = scheme.cohort_of(record.born.year) else return false
+  old_units = 10_000 - cohort.new_share.units
+  @working.new_share == cohort.new_share
+    and @working.divisor == cohort.divisor
+    and @components.basic_pension == nearest(@working.basic_monthly * old_units, 10_000)
+    and @components.best_years == nearest(@working.best_years_monthly * old_units, 10_000)
+    and @components.all_years == scaled(@working.all_years_monthly, cohort.new_share)
+    and @working.blended
+      == @components.basic_pension + @components.best_years + @components.all_years
+}
+
+pub spec fn Estimate.follows_age_and_minimum(self, scheme: Scheme, record: Record) -> Bool {
+  @working.age_in_months == ordinal(record.retires) - ordinal(record.born)
+    and @working.age_factor.units == scheme.factor_units(@working.age_in_months)
+    and @working.adjusted == scaled(@working.blended, @working.age_factor)
+    and @components.age_adjustment == @working.adjusted - @working.blended
+    and @monthly == max(@working.adjusted, @working.minimum)
+}
+
+// A share is within a krone of its exact part of the amount.
+pub spec fn Contribution.is_fair_part(self, amount: Int, accrued: Int) -> Bool {
+  if accrued == 0 { return @monthly == 0 }
+  -accrued < @monthly * accrued - amount * @accrual < accrued
+}
+
 type WholeKroner = Decimal(0)
 
 // Divides an amount among the years in proportion to their accruals, without losing a krone.
@@ -83,6 +138,8 @@ fn share_out(amount: Kroner, accruals: [Accrual]) -> List<Contribution> {
   claim every i, each in result {
     each.accrual == accruals[i] and (each.accrual > 0 or each.monthly == 0)
   }
+
+  claim every each in result { each.is_fair_part(amount, accruals.sum()) }
 
   if amount == 0 {
     return accruals.map(accrual => Contribution { accrual, monthly: 0 })
@@ -162,7 +219,7 @@ pub fn estimate_pension(scheme: Scheme, record: Record) -> Estimate {
   }
 
   claim if succeeds {
-    floor = in_kroner(scheme.old_formula.floor, result.working.base_amount)
+    floor = scaled(result.working.base_amount, scheme.old_formula.floor)
     result.working.qualifying_years == result.years.count(line => line.valued.value > floor)
   }
 
@@ -178,6 +235,27 @@ pub fn estimate_pension(scheme: Scheme, record: Record) -> Estimate {
   claim if succeeds {
     result.years.sum(line => line.all_years.monthly) == result.components.all_years
   }
+
+  // Each year's share of a component is in proportion to what it accrued.
+  claim if succeeds {
+    accrued = result.years.sum(line => line.best_years.accrual)
+    every line in result.years {
+      line.best_years.is_fair_part(result.components.best_years, accrued)
+    }
+  }
+
+  claim if succeeds {
+    every line in result.years {
+      line.all_years.is_fair_part(result.components.all_years, result.working.balance)
+    }
+  }
+
+  // Every amount is the one that the scheme calls for.
+  claim if succeeds { result.follows_old_formula(scheme) }
+  claim if succeeds { result.follows_new_formula(scheme) }
+  claim if succeeds { result.working.follows_residence(scheme) }
+  claim if succeeds { result.follows_blend(scheme, record) }
+  claim if succeeds { result.follows_age_and_minimum(scheme, record) }
 
   cohort = scheme.cohort(record.born.year)
   age_in_months = record.born.months_until(record.retires)
@@ -215,6 +293,9 @@ pub fn estimate_pension(scheme: Scheme, record: Record) -> Estimate {
     best_years: from_best[i],
     all_years: from_all[i],
   })
+
+  // This step spares the count of the years above the floor a long search.
+  prove years.map(line => line.valued.value) == values
 
   Estimate {
     monthly,

@@ -42,6 +42,10 @@ pub fn ResidenceRules.months_in(self, record: Record, year: Year) -> MonthCount 
 
 pub fn ResidenceRules.full_months(self) -> Int { @full_years * 12 }
 
+pub spec fn ResidenceRules.credits(self, months: Int) -> Int {
+  if months >= 12 * @qualifying_years { min(months, 12 * @full_years) } else { 0 }
+}
+
 // How many of a person's months of residence earn anything.
 pub fn ResidenceRules.credited(self, months: Size) -> Size {
   if months < @qualifying_years * 12 { 0 } else { min(months, @full_months()) }

@@ -6,7 +6,7 @@ import ./best_years { OldFormula }
 import ./problem { Problem, required_row }
 import ./record { Record }
 import ./residence { ResidenceRules, ordinal }
-import ./units { Age, FourPlaces, Rate, divide }
+import ./units { Age, FourPlaces, Rate, divide, nearest }
 import ./valuation { Valuation }
 
 pub data Scheme {
@@ -48,6 +48,10 @@ pub spec fn Scheme.has_problem(self, record: Record, problem: Problem) -> Bool {
   }
 }
 
+pub spec fn Scheme.cohort_of(self, born: Int) -> Cohort? {
+  @cohorts.first_where(row => row.from <= born <= row.to)
+}
+
 pub spec fn Scheme.cohort_rows(self, born: Int) -> Int {
   @cohorts.count(row => row.from <= born <= row.to)
 }
@@ -56,14 +60,26 @@ pub spec fn Scheme.factor_rows(self, age: Int) -> Int { @age_factors.count(row =
 
 pub fn Scheme.cohort(self, born: Year) -> Cohort {
   claim if succeeds { @cohorts.has(result) and result.from <= born <= result.to }
-  claim if succeeds { @cohort_rows(born) == 1 }
+  claim if succeeds { @cohort_rows(born) == 1 and @cohort_of(born) == result }
   claim if fails problem { problem.is_about(:cohort(born), @cohort_rows(born)) }
 
   required_row(@cohorts, :cohort(born), row => row.from <= born <= row.to)
 }
 
+// The factor for an age in months, in ten-thousandths.
+pub spec fn Scheme.factor_units(self, age_in_months: Int) -> Int {
+  opaque
+
+  age = age_in_months / 12
+  last = @age_factors.first_where(row => row.age == age)?.factor.units else 0
+  next = @age_factors.first_where(row => row.age == age + 1)?.factor.units else 0
+  nearest(12 * last + (next - last) * (age_in_months - 12 * age), 12)
+}
+
 // Between two birthdays, the factor moves from one row to the next in equal monthly steps.
 pub fn Scheme.age_factor(self, age_in_months: Size) -> Factor {
+  claim if succeeds { result.units == @factor_units(age_in_months) }
+
   age = age_in_months / 12
   months = age_in_months % 12
   last = @factor_at(age)

@@ -1,14 +1,16 @@
 // The library's entry point: puts the formulas together into a monthly pension that explains
 // itself.
+part proof_of_more
+
 import json { Json }
 import ./all_years { Divisor }
-import ./best_years { are_highest }
+import ./best_years { OldFormula, are_highest }
 import ./problem { Problem }
 import ./record { Record }
-import ./residence { MonthCount, ordinal }
+import ./residence { MonthCount, ResidenceRules, ordinal }
 import ./scheme { Factor, Scheme }
 import ./units { Accrual, BaseAmount, Kroner, Rate, divide, in_kroner, nearest, scaled, times }
-import ./valuation { ValuedYear }
+import ./valuation { Valuation, ValuedYear }
 
 pub type ComponentKind = basic_pension | best_years | all_years | age_adjustment | top_up
 
@@ -179,7 +181,7 @@ pub fn estimate_pension(scheme: Scheme, record: Record) -> Estimate {
 
   claim if succeeds {
     every line in result.years {
-      line.resident_months == scheme.residence.months_in(record, line.valued.year)
+      line.resident_months == scheme.residence.counted_in(record, line.valued.year)
     }
   }
 
@@ -324,5 +326,28 @@ pub fn estimate_pension(scheme: Scheme, record: Record) -> Estimate {
       minimum,
     },
     years,
+  }
+}
+
+// Adding care, earnings or residence to a record never lowers the pension, or any year's value.
+pub proof fn more_never_lowers_the_pension(scheme: Scheme, less: Record, more: Record) {
+  require more.includes(less)
+  claim if estimate_pension(scheme, less) returns before {
+    if estimate_pension(scheme, more) returns after {
+      after.monthly >= before.monthly and every age, line in before.years {
+        line.valued.value <= (after.years.get(age)?.valued.value else 0)
+      }
+    }
+  }
+
+  if estimate_pension(scheme, less) returns before {
+    if estimate_pension(scheme, more) returns after {
+      years_grow(scheme, less, more, before, after)
+      old_formula_grows(scheme, before, after)
+      new_formula_grows(scheme, before, after)
+      total_grows(before.years, after.years, line => line.resident_months)
+      residence_pays_more(scheme, before.working, after.working)
+      pension_grows(scheme, less, more, before, after)
+    }
   }
 }

@@ -39,6 +39,15 @@ pub spec fn Record.cared(self, kind: CareKind, year: Int) -> Bool {
   any care in @caregiving { care.kind == kind and care.from <= year <= care.to }
 }
 
+// The same person with all of the other record's care and stays, and no less earned in any year.
+pub spec fn Record.includes(self, other: Record) -> Bool {
+  @born == other.born
+    and @retires == other.retires
+    and (every year: Year { @earned(year) >= other.earned(year) })
+    and (every care in other.caregiving { @caregiving.has(care) })
+    and every stay in other.residence { @residence.has(stay) }
+}
+
 pub fn Record.earnings_in(self, year: Year) -> Income {
   claim if succeeds { result == @earned(year) }
 

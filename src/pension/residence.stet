@@ -24,11 +24,17 @@ pub spec fn ResidenceRules.counts(self, record: Record, year: Int, month: Int) -
     }
 }
 
+pub spec fn ResidenceRules.counted_in(self, record: Record, year: Int) -> Int {
+  opaque
+
+  range_list(1, 13).count(month => @counts(record, year, month))
+}
+
 pub spec fn ordinal(month: YearMonth) -> Int { 12 * month.year + month.month }
 
 // Goes through the calendar and not the stays, so that stays which overlap count a month once.
 pub fn ResidenceRules.months_in(self, record: Record, year: Year) -> MonthCount {
-  claim result == range_list(1, 13).count(month => @counts(record, year, month))
+  claim result == @counted_in(record, year)
 
   if not @ages.has(year - record.born.year) { return 0 }
   var count = 0

@@ -1,0 +1,307 @@
+// Why more earnings, care or residence never lower a pension. The years are compared one by one,
+// and then each step of the calculation is shown to keep the order of what it's given.
+part of estimate
+
+// What the claims on `estimate_pension` say of an estimate's years.
+spec fn Estimate.lists(self, scheme: Scheme, record: Record) -> Bool {
+  @years.size > record.retires.year - record.born.year and every age, line in @years {
+    line.valued.year == record.born.year + age
+      and line.valued.is_valued_fairly()
+      and scheme.valuation.agrees_with(record, line.valued)
+      and line.resident_months == scheme.residence.counted_in(record, line.valued.year)
+  }
+}
+
+// Either list may be the longer, since each goes on to its record's last entry.
+spec fn is_no_worse(before: [YearLine], after: [YearLine]) -> Bool {
+  every age, line in before {
+    if age < after.size {
+      line.valued.value <= after[age].valued.value
+        and line.resident_months <= after[age].resident_months
+    } else {
+      line.valued.value == 0 and line.resident_months == 0
+    }
+  }
+}
+
+proof fn nearest_grows(a: Int, b: Int, divisor: Int) {
+  require 0 <= a <= b
+  claim 0 <= nearest(a, divisor) <= nearest(b, divisor)
+}
+
+proof fn part_grows(a: Int, b: Int, factor: Int, divisor: Int) {
+  require 0 <= a <= b, factor >= 0
+  claim 0 <= nearest(a * factor, divisor) <= nearest(b * factor, divisor)
+
+  mul_monotonic(a, b, factor)
+  nearest_grows(a * factor, b * factor, divisor)
+}
+
+proof fn total_grows(before: [YearLine], after: [YearLine], figure: fn(YearLine) -> Int) {
+  require every line in after { figure(line) >= 0 }
+  require every age, line in before {
+    figure(line) <= if age < after.size { figure(after[age]) } else { 0 }
+  }
+
+  claim before.sum(figure) <= after.sum(figure)
+
+  if before.size > 0 and after.size > 0 { total_grows(before[1..], after[1..], figure) }
+}
+
+proof fn value_grows(
+  valuation: Valuation,
+  less: Record,
+  more: Record,
+  a: ValuedYear,
+  b: ValuedYear,
+) {
+  require more.includes(less), a.year == b.year
+  require valuation.agrees_with(less, a), valuation.agrees_with(more, b)
+  claim a.revalued <= b.revalued and a.care_credit <= b.care_credit
+
+  part_grows(
+    less.earned(a.year),
+    more.earned(a.year),
+    valuation.g(valuation.year),
+    valuation.g(a.year),
+  )
+}
+
+proof fn months_grow(rules: ResidenceRules, less: Record, more: Record, year: Int) {
+  require more.includes(less)
+  claim rules.counted_in(less, year) <= rules.counted_in(more, year)
+  claim if year > less.retires.year { rules.counted_in(less, year) == 0 }
+}
+
+proof fn years_grow(scheme: Scheme, less: Record, more: Record, before: Estimate, after: Estimate) {
+  require more.includes(less), before.lists(scheme, less), after.lists(scheme, more)
+  claim is_no_worse(before.years, after.years) by {
+    prove every age, line in before.years {
+      if age < after.years.size {
+        line.valued.value <= after.years[age].valued.value
+          and line.resident_months <= after.years[age].resident_months
+      } else {
+        line.valued.value == 0 and line.resident_months == 0
+      }
+    } by {
+      months_grow(scheme.residence, less, more, line.valued.year)
+      if age < after.years.size {
+        value_grows(scheme.valuation, less, more, line.valued, after.years[age].valued)
+      }
+    }
+  }
+}
+
+proof fn old_accrual_grows(formula: OldFormula, a: Int, b: Int, g: BaseAmount) {
+  require a <= b
+  claim 0 <= formula.accrues(a, g) <= formula.accrues(b, g)
+  claim formula.accrues(0, g) == 0
+}
+
+// The highest value that isn't among the best years.
+spec fn best_left_out(years: [YearLine]) -> Int {
+  claim every line in years { line.is_best or line.valued.value <= result }
+  claim result == 0 or any line in years { not line.is_best and line.valued.value == result }
+
+  last = years.last() else return 0
+  max(best_left_out(years[..years.size - 1]), if last.is_best { 0 } else { last.valued.value })
+}
+
+spec fn surplus(line: YearLine, bar: Int) -> Int {
+  line.best_years.accrual - if line.is_best { bar } else { 0 }
+}
+
+proof fn total_surplus(years: [YearLine], bar: Int) {
+  claim years.sum(line => surplus(line, bar))
+    == years.sum(line => line.best_years.accrual) - bar * years.count(line => line.is_best)
+
+  if years.size > 0 { total_surplus(years[1..], bar) }
+}
+
+// Other years may be the best afterward. So take as a bar what the best year that's then left out
+// would accrue. No year's surplus over that bar has fallen, and no fewer years are paid the bar.
+proof fn best_total_grows(scheme: Scheme, before: Estimate, after: Estimate) {
+  require is_no_worse(before.years, after.years)
+  require before.working.base_amount == after.working.base_amount
+  require before.follows_old_formula(scheme), after.follows_old_formula(scheme)
+  require are_highest(
+    after.years.map(line => line.valued.value),
+    after.years.map(line => line.is_best),
+  )
+  require before.years.count(line => line.is_best) <= after.years.count(line => line.is_best)
+  claim before.years.sum(line => line.best_years.accrual)
+    <= after.years.sum(line => line.best_years.accrual)
+
+  formula = scheme.old_formula
+  g = after.working.base_amount
+  left_out = best_left_out(after.years)
+  bar = formula.accrues(left_out, g)
+  old_accrual_grows(formula, left_out, left_out, g)
+  prove every line in after.years {
+    if line.is_best { left_out <= line.valued.value }
+  }
+
+  prove every line in after.years {
+    surplus(line, bar) >= 0 and surplus(line, bar) >= formula.accrues(line.valued.value, g) - bar
+  } by {
+    old_accrual_grows(
+      formula,
+      min(left_out, line.valued.value),
+      max(left_out, line.valued.value),
+      g,
+    )
+  }
+
+  prove every age, line in before.years {
+    surplus(line, bar) <= if age < after.years.size { surplus(after.years[age], bar) } else { 0 }
+  } by {
+    if age < after.years.size {
+      old_accrual_grows(formula, line.valued.value, after.years[age].valued.value, g)
+    }
+  }
+
+  total_grows(before.years, after.years, line => surplus(line, bar))
+  total_surplus(before.years, bar)
+  total_surplus(after.years, bar)
+  mul_monotonic(
+    before.years.count(line => line.is_best),
+    after.years.count(line => line.is_best),
+    bar,
+  )
+}
+
+proof fn nearest_cancels(amount: Int, divisor: Int, by_both: Int) {
+  require amount >= 0, divisor >= 1, by_both >= 1
+  claim nearest(amount * by_both, divisor * by_both) == nearest(amount, divisor)
+}
+
+// A further low year lowers the average, but lengthens the career by as much. So the divisor can be
+// the same for any number of years. This is where `best_years <= full_years` is needed.
+proof fn pays_by_one_divisor(formula: OldFormula, accrued: Int, qualifying: Int) {
+  require accrued >= 0, qualifying >= 1
+  claim formula.pays(accrued, qualifying) == nearest(
+    accrued * max(formula.best_years, min(qualifying, formula.full_years)),
+    formula.best_years * formula.full_years * 12,
+  )
+
+  if qualifying < formula.best_years {
+    nearest_cancels(accrued, formula.full_years * 12, qualifying)
+    nearest_cancels(accrued, formula.full_years * 12, formula.best_years)
+  }
+}
+
+proof fn pay_grows(formula: OldFormula, a: Int, b: Int, fewer: Int, more: Int) {
+  require 0 <= a <= b, 0 <= fewer <= more
+  claim formula.pays(a, fewer) <= formula.pays(b, more)
+
+  if fewer > 0 {
+    pays_by_one_divisor(formula, a, fewer)
+    pays_by_one_divisor(formula, b, more)
+    shorter = max(formula.best_years, min(fewer, formula.full_years))
+    longer = max(formula.best_years, min(more, formula.full_years))
+    prove a * shorter <= b * longer
+    nearest_grows(a * shorter, b * longer, formula.best_years * formula.full_years * 12)
+  }
+}
+
+// What the claims on `estimate_pension` say of the choice of best years.
+spec fn Estimate.picks_best(self, scheme: Scheme) -> Bool {
+  floor = scaled(@working.base_amount, scheme.old_formula.floor)
+  are_highest(@years.map(line => line.valued.value), @years.map(line => line.is_best))
+    and @years.count(line => line.is_best)
+      == min(scheme.old_formula.best_years, @working.qualifying_years)
+    and @working.qualifying_years == @years.count(line => line.valued.value > floor)
+}
+
+proof fn old_formula_grows(scheme: Scheme, before: Estimate, after: Estimate) {
+  require is_no_worse(before.years, after.years)
+  require before.working.base_amount == after.working.base_amount
+  require before.follows_old_formula(scheme), after.follows_old_formula(scheme)
+  require before.picks_best(scheme), after.picks_best(scheme)
+  claim before.working.best_years_monthly <= after.working.best_years_monthly
+
+  floor = scaled(after.working.base_amount, scheme.old_formula.floor)
+  total_grows(before.years, after.years, line => Int(line.valued.value > floor))
+  prove before.working.qualifying_years <= after.working.qualifying_years
+  best_total_grows(scheme, before, after)
+  pay_grows(
+    scheme.old_formula,
+    before.years.sum(line => line.best_years.accrual),
+    after.years.sum(line => line.best_years.accrual),
+    before.working.qualifying_years,
+    after.working.qualifying_years,
+  )
+}
+
+proof fn new_formula_grows(scheme: Scheme, before: Estimate, after: Estimate) {
+  require is_no_worse(before.years, after.years)
+  require before.working.base_amount == after.working.base_amount
+  require before.working.divisor == after.working.divisor
+  require before.follows_new_formula(scheme), after.follows_new_formula(scheme)
+  claim before.working.all_years_monthly <= after.working.all_years_monthly
+
+  ceiling = scaled(after.working.base_amount, scheme.new_formula.ceiling)
+  prove every age, line in before.years {
+    line.all_years.accrual
+      <= if age < after.years.size { after.years[age].all_years.accrual } else { 0 }
+  } by {
+    if age < after.years.size {
+      part_grows(
+        min(line.valued.value, ceiling),
+        min(after.years[age].valued.value, ceiling),
+        scheme.new_formula.rate.units,
+        10_000,
+      )
+    }
+  }
+
+  total_grows(before.years, after.years, line => line.all_years.accrual)
+  part_grows(
+    before.working.balance,
+    after.working.balance,
+    10_000,
+    12 * after.working.divisor.units,
+  )
+}
+
+proof fn residence_pays_more(scheme: Scheme, before: Working, after: Working) {
+  require before.resident_months <= after.resident_months, before.base_amount == after.base_amount
+  require before.follows_residence(scheme), after.follows_residence(scheme)
+  claim before.basic_monthly <= after.basic_monthly and before.minimum <= after.minimum
+
+  full_basic = scaled(after.base_amount, scheme.old_formula.basic_pension)
+  part_grows(
+    before.credited_months,
+    after.credited_months,
+    full_basic,
+    12 * scheme.residence.full_years * 12,
+  )
+}
+
+proof fn pension_grows(
+  scheme: Scheme,
+  less: Record,
+  more: Record,
+  before: Estimate,
+  after: Estimate,
+) {
+  require more.born == less.born, more.retires == less.retires
+  require before.follows_blend(scheme, less), after.follows_blend(scheme, more)
+  require before.follows_age_and_minimum(scheme, less), after.follows_age_and_minimum(scheme, more)
+  require before.working.basic_monthly <= after.working.basic_monthly
+  require before.working.best_years_monthly <= after.working.best_years_monthly
+  require before.working.all_years_monthly <= after.working.all_years_monthly
+  require before.working.minimum <= after.working.minimum
+  claim before.monthly <= after.monthly
+
+  new_units = after.working.new_share.units
+  part_grows(before.working.basic_monthly, after.working.basic_monthly, 10_000 - new_units, 10_000)
+  part_grows(
+    before.working.best_years_monthly,
+    after.working.best_years_monthly,
+    10_000 - new_units,
+    10_000,
+  )
+  part_grows(before.working.all_years_monthly, after.working.all_years_monthly, new_units, 10_000)
+  part_grows(before.working.blended, after.working.blended, after.working.age_factor.units, 10_000)
+}

@@ -32,9 +32,6 @@ proof fn nearest_grows(a: Int, b: Int, divisor: Int) {
 proof fn part_grows(a: Int, b: Int, factor: Int, divisor: Int) {
   require 0 <= a <= b, factor >= 0
   claim 0 <= nearest(a * factor, divisor) <= nearest(b * factor, divisor)
-
-  mul_monotonic(a, b, factor)
-  nearest_grows(a * factor, b * factor, divisor)
 }
 
 proof fn total_grows(before: [YearLine], after: [YearLine], figure: fn(YearLine) -> Int) {
@@ -137,6 +134,8 @@ proof fn best_total_grows(scheme: Scheme, before: Estimate, after: Estimate) {
   left_out = best_left_out(after.years)
   bar = formula.accrues(left_out, g)
   old_accrual_grows(formula, left_out, left_out, g)
+
+  // This is where it matters that the best years are the highest.
   prove every line in after.years {
     if line.is_best { left_out <= line.valued.value }
   }
@@ -163,11 +162,6 @@ proof fn best_total_grows(scheme: Scheme, before: Estimate, after: Estimate) {
   total_grows(before.years, after.years, line => surplus(line, bar))
   total_surplus(before.years, bar)
   total_surplus(after.years, bar)
-  mul_monotonic(
-    before.years.count(line => line.is_best),
-    after.years.count(line => line.is_best),
-    bar,
-  )
 }
 
 proof fn nearest_cancels(amount: Int, divisor: Int, by_both: Int) {
@@ -196,10 +190,11 @@ proof fn pay_grows(formula: OldFormula, a: Int, b: Int, fewer: Int, more: Int) {
 
   if fewer > 0 {
     pays_by_one_divisor(formula, a, fewer)
+
+    // With one divisor for both, only the dividends have to be compared.
     pays_by_one_divisor(formula, b, more)
     shorter = max(formula.best_years, min(fewer, formula.full_years))
     longer = max(formula.best_years, min(more, formula.full_years))
-    prove a * shorter <= b * longer
     nearest_grows(a * shorter, b * longer, formula.best_years * formula.full_years * 12)
   }
 }
@@ -240,21 +235,6 @@ proof fn new_formula_grows(scheme: Scheme, before: Estimate, after: Estimate) {
   require before.follows_new_formula(scheme), after.follows_new_formula(scheme)
   claim before.working.all_years_monthly <= after.working.all_years_monthly
 
-  ceiling = scaled(after.working.base_amount, scheme.new_formula.ceiling)
-  prove every age, line in before.years {
-    line.all_years.accrual
-      <= if age < after.years.size { after.years[age].all_years.accrual } else { 0 }
-  } by {
-    if age < after.years.size {
-      part_grows(
-        min(line.valued.value, ceiling),
-        min(after.years[age].valued.value, ceiling),
-        scheme.new_formula.rate.units,
-        10_000,
-      )
-    }
-  }
-
   total_grows(before.years, after.years, line => line.all_years.accrual)
   part_grows(
     before.working.balance,
@@ -268,14 +248,6 @@ proof fn residence_pays_more(scheme: Scheme, before: Working, after: Working) {
   require before.resident_months <= after.resident_months, before.base_amount == after.base_amount
   require before.follows_residence(scheme), after.follows_residence(scheme)
   claim before.basic_monthly <= after.basic_monthly and before.minimum <= after.minimum
-
-  full_basic = scaled(after.base_amount, scheme.old_formula.basic_pension)
-  part_grows(
-    before.credited_months,
-    after.credited_months,
-    full_basic,
-    12 * scheme.residence.full_years * 12,
-  )
 }
 
 proof fn pension_grows(

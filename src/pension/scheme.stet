@@ -39,10 +39,10 @@ pub spec fn Scheme.has_problem(self, record: Record, problem: Problem) -> Bool {
       year == record.born.year and problem.is_about(:cohort(year), @cohort_rows(year))
 
     // It takes a factor for each birthday that's less than a year from the retirement.
-    :missing(:age_factor(age)) | :repeated(:age_factor(age)) => -12
-        < ordinal(record.retires) - ordinal(record.born) - 12 * age
-        < 12
-      and problem.is_about(:age_factor(age), @factor_rows(age))
+    :missing(:age_factor(age)) | :repeated(:age_factor(age)) => {
+      months_past = ordinal(record.retires) - ordinal(record.born) - 12 * age
+      -12 < months_past < 12 and problem.is_about(:age_factor(age), @factor_rows(age))
+    }
 
     else => @valuation.has_problem(record, problem)
   }

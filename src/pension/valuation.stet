@@ -85,15 +85,15 @@ pub spec fn Valuation.has_problem(self, record: Record, problem: Problem) -> Boo
     :before_birth(year) => record.is_unborn_in(year)
     :repeated(:earnings(year)) => record.earnings.count(row => row.year == year) > 1
 
-    :missing(:base_amount(year)) | :repeated(:base_amount(year)) => (year == @year
-        or (@counts(record, year) and record.earned(year) > 0))
-      and problem.is_about(:base_amount(year), @g_rows(year))
+    :missing(:base_amount(year)) | :repeated(:base_amount(year)) => {
+      is_needed = year == @year or (@counts(record, year) and record.earned(year) > 0)
+      is_needed and problem.is_about(:base_amount(year), @g_rows(year))
+    }
 
-    :missing(:care_credit(kind, year)) | :repeated(:care_credit(kind, year)) => @counts(
-      record, year,
-    )
-      and record.cared(kind, year)
-      and problem.is_about(:care_credit(kind, year), @credit_rows(kind, year))
+    :missing(:care_credit(kind, year)) | :repeated(:care_credit(kind, year)) => {
+      is_needed = @counts(record, year) and record.cared(kind, year)
+      is_needed and problem.is_about(:care_credit(kind, year), @credit_rows(kind, year))
+    }
 
     else => false
   }

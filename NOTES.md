@@ -16,7 +16,8 @@
 ## Rules that must always hold
 
 1. The best-years formula uses my highest revalued years, and counts none of them twice.
-2. Caring for someone never lowers the value of a year, or my pension.
+2. Caring for someone never lowers the value of a year, or my pension. Nor does earning more, or
+   living here longer.
 3. The listed components add up to my monthly pension, to the krone.
 4. My pension is never below the minimum that my residence has earned.
 5. What my years are shown to contribute adds up to what each formula pays me.
@@ -30,6 +31,8 @@
 - Two earnings rows for one year are refused, and not added, since one may be a duplicate. A year
   with no row has no earnings.
 - A year with both kinds of care gets the higher credit, and not both.
+- G is needed for the valuation year, and for each counted year with earnings. A table row that the
+  estimate doesn't need may be missing or repeated.
 - A counted year of care needs a row in `care_credits`. A `level` of 0 says that it earns no credit.
 - `earning_ages` and the residence `ages` mean the calendar years in which a person turns those ages.
 - The month of retirement isn't a month of residence.
@@ -37,7 +40,8 @@
   places.
 - A year's contribution is its share of a component after the blend and before the age adjustment.
   Kroner that are left over go to the years with the largest remainders.
-- An unknown name in a scheme or a record is refused.
+- An unknown or repeated name in a scheme or a record is refused. Only `caregiving`, and the `to` of
+  a stay or a care credit, may be left out.
 - So that nothing overflows, earnings and the minimum are at most 100 billion kroner, G is at most
   10 million, multiples of G are at most 100, divisors are 1 to 100, age factors are at most 10, and
   ages and counts of years are at most 150. Decimals have at most four places.

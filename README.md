@@ -70,25 +70,46 @@ entry is from before the birth. `report.explain` writes the report.
 
 ## What's proved, and what's tested
 
-Proved, for every scheme and record that gets an estimate:
+Proved of `estimate_pension`, for every `Scheme` and `Record`:
 
-- No year is listed twice, and none that's left out of the best years is worth more than one of them.
-  There are as many best years as the scheme takes, or as are above its floor if that's fewer,
-  and no other year is paid by that formula.
-- A year's value is the higher of its revalued earnings and its care credit, and adding care to a
-  record never lowers it.
+- It never overflows or crashes.
+- It refuses exactly when a row of the tables that it needs is missing or repeated, a year has two
+  earnings rows, or an entry is from before the birth. The `Problem` that it names is a real one.
+  Every other record gets an estimate.
+
+And of every estimate that it gives:
+
+- Every year from the birth to the retirement, and on to the last earnings or care, is listed once.
+  Its earnings and care are the record's, and its revalued earnings and care credit are what the
+  tables make them. Its value is the higher of those two, or 0 if it doesn't count.
+- No year that's left out of the best years is worth more than one of them. There are as many best
+  years as the scheme takes, or as are above its floor if that's fewer, and no other year is paid by
+  that formula.
+- The two formulas, the basic pension, the blend and the age factor give the amounts that are
+  described above, to the krone.
 - The five components add up to the monthly pension, to the krone.
 - The pension is never below the minimum that residence has earned, and a top-up goes no further
   than that. Each month of residence counts once, however many stays cover it.
-- The years' contributions add up to the components Best years and All years.
+- The years' contributions add up to the components Best years and All years, and each is less than
+  a krone from its exact share.
+- Adding care or a stay to a record, or earning more in any year, never lowers the monthly pension
+  or any year's value. That compares two records that both get an estimate: a new year that the
+  tables don't cover is refused.
 
-It's also proved that the calculation never overflows or crashes, and that looking up a row is
-refused if two match, or if none does and one is needed.
+The proofs start from a `Scheme` and a `Record`, and stop at the `Estimate`. They show that the
+calculation follows this page, and not that this page or the tables follow the law.
+
+Checked at run time, whenever a scheme or a record is read or built: that each figure is within its
+limits, and that no range is backward.
 
 Only tested:
 
-- The amounts that revaluation, care credits, the two formulas, the blend and the age factor give,
-  and that valid input gets an estimate. They're compared with examples worked by hand, and with a
-  separate model on generated lives.
-- That more care, earnings or residence never lowers the monthly pension as a whole.
-- Reading and writing JSON, the report's text, and the command.
+- Reading JSON, including that a misspelled, missing or repeated name is refused, and writing it.
+- The report. Two are compared whole. For generated schemes and lives, the printed figures are read
+  back, added up and redone as on a calculator.
+- Which years get the kroner that are left over from sharing out a component, and that the order of
+  a record's rows doesn't matter.
+- The wording of refusals, and the command.
+
+As a check on the claims themselves, estimates are also compared with examples worked by hand, and
+with separate models on generated lives, under both the sample scheme and generated ones.

@@ -2,7 +2,7 @@ import random
 import ./drawn { draw_case }
 import ./estimate { estimate_pension }
 import ./fixtures { month, person, round_scheme }
-import ./record { Caregiving, Record }
+import ./record { Caregiving, Record, Stay }
 import ./scheme { AgeFactor }
 
 const long_life_report: Str = embed "long_life_report.txt"
@@ -36,6 +36,26 @@ test "an empty record is explained too" {
   expect text.starts_with("Monthly pension: 0 kr\n")
   expect text.contains("no year is above 1 G")
   expect text.ends_with("No years are on record.\n")
+}
+
+// These 60 months would qualify, but the last 11 are in the year of turning 67.
+test "a stay that's cut short by the scheme's ages is explained" {
+  record = Record {
+    born: month("1958-12"),
+    retires: month("2025-12"),
+    earnings: [],
+    residence: [Stay { from: month("2020-12") }],
+  }
+
+  text = report(round_scheme(), record)
+  expect text.contains("from the year of turning 16 to the year of turning 66")
+  expect text.contains("Counted residence is 4 years 1 month.")
+}
+
+test "a record whose stays don't count isn't called empty" {
+  childhood = Stay { from: month("1958-04"), to: month("1972-12") }
+  text = report(round_scheme(), Record { ..person([]), residence: [childhood] })
+  expect text.lines().last() == "No earnings or care are on record, and no residence counts."
 }
 
 test "a scheme's name can't forge a line or control the terminal" {

@@ -228,3 +228,26 @@ test "the printed years add up to the printed totals, and each says how it count
     expect totals[6] == printed(text, "FORMULAS", "Best years")[1]
   }
 }
+
+// Uses only what a caseworker has in hand, which is the record and the report.
+test "each month of a stay is counted, or left out by a rule that's printed" (seed: Int) {
+  var rng = random.new(seed)
+  (scheme, record) = draw_case(edit rng)
+  text = report(scheme, record)
+  [youngest, oldest] = printed(text, "FORMULAS", "Residence counts") else {
+    panic("the report doesn't say which months count")
+  }
+
+  counted = record.born.through(record.retires).filter(
+    at => at < record.retires
+      and youngest <= FourPlaces(at.year - record.born.year) <= oldest
+      and record.residence.any(stay => stay.from <= at <= (stay.to else at))
+  )
+
+  total = printed(text, "FORMULAS", "Counted residence")
+  expect months_of(total[..total.size - 2]) == FourPlaces(counted.size)
+  for year in record.born.year..=record.retires.year {
+    shown = printed(text, "YEAR BY YEAR", "{year}  ").first() else 0
+    expect shown == FourPlaces(counted.count(at => at.year == year))
+  }
+}

@@ -15,7 +15,8 @@ Basic pension   7 963  1 G × 358/480 months of residence ÷ 12
 Best years     13 876  4 593 366 accrued ÷ 20 best years × 29/40 years above 1 G ÷ 12
 All years      17 703  3 292 794 accrued ÷ 15.5 years of payment ÷ 12
 Minimum        15 066  20 200 × 358/480 months of residence, rounded up
-Residence is 29 years 10 months. It takes 5 years to qualify, and at most 40 count.
+Residence counts from the year of turning 16 to the year of turning 66, and stops at retirement.
+Counted residence is 29 years 10 months. It takes 5 years to qualify, and at most 40 count.
 
 YEAR BY YEAR
         Months   Earned               Care               Old       Old      New       New
@@ -52,4 +53,5 @@ Year  resident     then  Revalued   credit    Value  accrual  kr/month  accrual 
 2020        12  363 100   461 255        -  461 255        -         -   83 487       269
 2021        12  397 900   486 815        -  486 815        -         -   88 114       284
 2022         5  153 700         -        -        -        -         -        -         -  retired, so earns nothing
+Months resident shows only the months that count.
 The kr/month columns add up to the components Best years and All years.

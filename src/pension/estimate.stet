@@ -65,7 +65,8 @@ pub data YearLine {
   all_years: Contribution,
 }
 
-// `years` has a line for each year from the birth on.
+// `years` has a line for each year from the birth on. Its `resident_months`, and those in
+// `working`, are only the months that count.
 pub data Estimate {
   monthly: Kroner,
   components: Components,

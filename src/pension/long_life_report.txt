@@ -15,7 +15,8 @@ Basic pension  10 000  1.2 G × 480/480 months of residence ÷ 12
 Best years      6 400  153 600 accrued ÷ 2 best years × 40/40 years above 1 G ÷ 12
 All years       5 680  1 022 400 accrued ÷ 15 years of payment ÷ 12
 Minimum        25 000  25 000 × 480/480 months of residence, rounded up
-Residence is 51 years. It takes 5 years to qualify, and at most 40 count.
+Residence counts from the year of turning 16 to the year of turning 66, and stops at retirement.
+Counted residence is 51 years. It takes 5 years to qualify, and at most 40 count.
 
 YEAR BY YEAR
         Months   Earned               Care               Old       Old      New       New
@@ -80,4 +81,5 @@ Year  resident     then  Revalued   credit    Value  accrual  kr/month  accrual 
 2027         -        -         -        -        -        -         -        -         -
 2028         -      900         -        -        -        -         -        -         -  too old to earn
 2029         -      700         -        -        -        -         -        -         -  retired, so earns nothing
+Months resident shows only the months that count.
 The kr/month columns add up to the components Best years and All years.

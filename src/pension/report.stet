@@ -1,6 +1,7 @@
 // Writes an estimate as plain text, with the figures that it takes to redo it on a calculator.
 import unicode
 import ./estimate { ComponentKind, Estimate, YearLine }
+import ./residence { ResidenceRules }
 import ./scheme { Scheme }
 import ./units { FourPlaces, Rate }
 
@@ -83,9 +84,16 @@ fn formulas(scheme: Scheme, estimate: Estimate) -> Text {
 
   "FORMULAS\n"
     + unicode.format_table(rows, [:left, :right])
-    + "Residence is {years_and_months(working.resident_months)}. It takes"
-    + " {scheme.residence.qualifying_years.with_noun("year")} to qualify, and at most"
-    + " {scheme.residence.full_years} count.\n"
+    + counted_residence(scheme.residence, working.resident_months)
+}
+
+// An estimate has only the months that count, so this says why the record may have more.
+fn counted_residence(rules: ResidenceRules, months: Size) -> Text {
+  "Residence counts from the year of turning {rules.ages.from} to the year of turning"
+    + " {rules.ages.to}, and stops at retirement.\n"
+    + "Counted residence is {years_and_months(months)}. It takes"
+    + " {rules.qualifying_years.with_noun("year")} to qualify, and at most"
+    + " {rules.full_years} count.\n"
 }
 
 fn best_years_formula(scheme: Scheme, estimate: Estimate) -> Text {
@@ -99,10 +107,13 @@ fn best_years_formula(scheme: Scheme, estimate: Estimate) -> Text {
     + " × {min(estimate.working.qualifying_years, full)}/{full} years above {floor} ÷ 12"
 }
 
-// Shows the years from the first with anything on record to the last, gaps included.
+// Shows the years from the first with earnings, care or counted residence to the last, gaps
+// included.
 fn years(estimate: Estimate) -> Text {
-  first = estimate.years.find_where(is_on_record) else return "No years are on record.\n"
-  last = estimate.years.find_last_where(is_on_record) else panic("there is a first one")
+  first = estimate.years.find_where(has_figures)
+    else return "No earnings or care are on record, and no residence counts.\n"
+
+  last = estimate.years.find_last_where(has_figures) else panic("there is a first one")
   var rows: List<List<Text>> = [
     ["", "Months", "Earned", "", "Care", "", "Old", "Old", "New", "New"],
     [
@@ -115,10 +126,11 @@ fn years(estimate: Estimate) -> Text {
   alignments: List<unicode.Align> = List.filled(rows[0].size, :right)
   "YEAR BY YEAR\n"
     + unicode.format_table(rows, alignments)
+    + "Months resident shows only the months that count.\n"
     + "The kr/month columns add up to the components Best years and All years.\n"
 }
 
-fn is_on_record(line: YearLine) -> Bool {
+fn has_figures(line: YearLine) -> Bool {
   line.resident_months > 0 or line.valued.earnings > 0 or line.valued.gave_care
 }
 

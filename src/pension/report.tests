@@ -35,7 +35,7 @@ test "an empty record is explained too" {
   text = report(round_scheme(), Record { ..person([]), residence: [] })
   expect text.starts_with("Monthly pension: 0 kr\n")
   expect text.contains("no year is above 1 G")
-  expect text.ends_with("No years are on record.\n")
+  expect text.ends_with("No earnings or care are on record, and no residence counts.\n")
 }
 
 // These 60 months would qualify, but the last 11 are in the year of turning 67.
@@ -185,7 +185,7 @@ test "the printed formulas can be redone on a calculator" (seed: Int) {
   expect minimum[2..] == [months, full]
   expect minimum[0] == FourPlaces((minimum[1].units / 10_000 * months.units).ceil_div(full.units))
 
-  residence = printed(text, "FORMULAS", "Residence is")
+  residence = printed(text, "FORMULAS", "Counted residence")
   expect months_of(residence[..residence.size - 2]) == FourPlaces(estimate.working.resident_months)
   expect residence.last_items(2)
     == [FourPlaces(scheme.residence.qualifying_years), FourPlaces(scheme.residence.full_years)]

@@ -1,7 +1,7 @@
 import random
 import ./drawn { draw_case }
 import ./estimate { estimate_pension }
-import ./fixtures { month, person, round_scheme }
+import ./fixtures { month, person, round_scheme, sample_scheme }
 import ./record { Caregiving, Record, Stay }
 import ./scheme { AgeFactor }
 
@@ -56,6 +56,14 @@ test "a record whose stays don't count isn't called empty" {
   childhood = Stay { from: month("1958-04"), to: month("1972-12") }
   text = report(round_scheme(), Record { ..person([]), residence: [childhood] })
   expect text.lines().last() == "No earnings or care are on record, and no residence counts."
+}
+
+// 0.9 G is 115,304.40. Without rounding that first, a calculator gives 6,086.
+test "the basic pension shows the whole kroner that it starts from" {
+  var scheme = Scheme.from_json(sample_scheme)
+  scheme.old_formula.basic_pension = 0.9
+  text = report(scheme, Record { ..person([]), residence: [Stay { from: month("1999-09") }] })
+  expect text.contains("6 085  115 304 (0.9 G) × 304/480 months of residence ÷ 12\n")
 }
 
 test "a scheme's name can't forge a line or control the terminal" {

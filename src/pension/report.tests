@@ -199,6 +199,35 @@ test "the printed formulas can be redone on a calculator" (seed: Int) {
     == [FourPlaces(scheme.residence.qualifying_years), FourPlaces(scheme.residence.full_years)]
 }
 
+// Keys in a formula as it's printed, and rounds only the answer. What's in brackets is a remark.
+fn keyed_in(formula: Str, g: FourPlaces) -> FourPlaces {
+  var above = List<FourPlaces>(), below = List<FourPlaces>()
+  for term in formula.replace("/", "÷").split_text("×") {
+    for at, operand in term.split_text("÷").list() {
+      (figure, _) = operand.cut('(')
+      edit side = if at == 0 { above } else { below }
+      side.push(numbers(figure)[0])
+      if figure.words().get(1) == "G" { side.push(g) }
+    }
+  }
+
+  quotient(above, below)
+}
+
+expect keyed_in("0.5 G × 3/4 years above 1 G ÷ 2", 100) == 19
+expect keyed_in("1 000 (9 G) ÷ 3 years", 100) == 333
+
+// A rounding that isn't printed seldom changes the answer, so this takes many reports every time.
+test "a formula that's keyed in as it's printed gives the amount beside it" {
+  (_, _, text) = drawn_report(each(0..500))
+  g = numbers(text.lines()[2])[1]
+  (_, part) = text.cut_text("FORMULAS")
+  for line in (part else "").lines().filter(row => row.contains("÷")) {
+    formula = line.split_text("  ").last() else panic("a line has columns")
+    expect keyed_in(formula, g) == numbers(line)[0]
+  }
+}
+
 test "the printed years add up to the printed totals, and each says how it counted" (seed: Int) {
   (_, estimate, text) = drawn_report(seed)
   (_, listing) = text.cut_text("YEAR BY YEAR")

@@ -11,7 +11,7 @@ Guaranteed top-up       0  the minimum is 15 066
 Monthly pension    16 260
 
 FORMULAS
-Basic pension   7 963  1 G × 358/480 months of residence ÷ 12
+Basic pension   7 963  128 116 (1 G) × 358/480 months of residence ÷ 12
 Best years     13 876  4 593 366 accrued ÷ 20 best years × 29/40 years above 1 G ÷ 12
 All years      17 703  3 292 794 accrued ÷ 15.5 years of payment ÷ 12
 Minimum        15 066  20 200 × 358/480 months of residence, rounded up

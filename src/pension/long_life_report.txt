@@ -11,7 +11,7 @@ Guaranteed top-up   8 536  the minimum is 25 000
 Monthly pension    25 000
 
 FORMULAS
-Basic pension  10 000  1.2 G × 480/480 months of residence ÷ 12
+Basic pension  10 000  120 000 (1.2 G) × 480/480 months of residence ÷ 12
 Best years      6 400  153 600 accrued ÷ 2 best years × 40/40 years above 1 G ÷ 12
 All years       5 680  1 022 400 accrued ÷ 15 years of payment ÷ 12
 Minimum        25 000  25 000 × 480/480 months of residence, rounded up

@@ -3,7 +3,7 @@ import unicode
 import ./estimate { ComponentKind, Estimate, YearLine }
 import ./residence { ResidenceRules }
 import ./scheme { Scheme }
-import ./units { FourPlaces, Rate }
+import ./units { FourPlaces, Rate, in_kroner }
 
 // `scheme` is the one that the estimate was made from.
 pub fn explain(scheme: Scheme, estimate: Estimate) -> Text {
@@ -63,11 +63,13 @@ fn reason(estimate: Estimate, kind: ComponentKind) -> Text {
 fn formulas(scheme: Scheme, estimate: Estimate) -> Text {
   working = estimate.working
   residence = "{working.credited_months}/{scheme.residence.full_months()} months of residence"
+  basic = scheme.old_formula.basic_pension
+  full_basic = in_kroner(basic, working.base_amount)
   rows: List<List<Text>> = [
     [
       title(:basic_pension),
       kroner(working.basic_monthly),
-      "{number(scheme.old_formula.basic_pension)} G × {residence} ÷ 12",
+      "{kroner(full_basic)} ({number(basic)} G) × {residence} ÷ 12",
     ],
     [title(:best_years), kroner(working.best_years_monthly), best_years_formula(scheme, estimate)],
     [

@@ -172,11 +172,12 @@ fn months_of(age: [FourPlaces]) -> FourPlaces { age[0] * 12 + (age.get(1) else 0
 test "the printed formulas can be redone on a calculator" (seed: Int) {
   (scheme, estimate, text) = drawn_report(seed)
   g = FourPlaces(estimate.working.base_amount)
-  [basic, multiple, months, full, 12] = printed(text, "FORMULAS", "Basic pension") else {
+  [basic, yearly, multiple, months, full, 12] = printed(text, "FORMULAS", "Basic pension") else {
     panic("no line for the basic pension")
   }
 
-  expect basic == quotient([quotient([multiple, g], []), months], [full, 12])
+  expect yearly == quotient([multiple, g], [])
+  expect basic == quotient([yearly, months], [full, 12])
 
   best = printed(text, "FORMULAS", "Best years")
   if best is [amount, accrued, used, above, career, _, 12] {

@@ -25,7 +25,8 @@ and 3 if output was lost.
 
 G is the base amount (grunnbeløpet). Names such as `floor` are fields of
 [the scheme](examples/scheme.json). Each amount is rounded to the nearest krone, with a half going
-up, before the next step uses it, so that the report can be redone on a calculator.
+up, before the next step uses it. So the report's components and formulas can be redone on a
+calculator as they're printed. Redoing a year's line also takes the scheme's G, rates and limits.
 
 1. **A year's value** is its earnings × G in the valuation `year` ÷ G in that year, or its care
    credit (`level` G) if that's higher. A year counts if it's within `earning_ages` and before the
@@ -42,6 +43,9 @@ up, before the next step uses it, so that the report can be redone on a calculat
 6. **The top-up** lifts the result to the minimum: `full_minimum` kroner a month in proportion to
    residence, rounded up. Residence counts at the scheme's `ages` until retirement, up to
    `full_years`. Less than `qualifying_years` earns no minimum and no basic pension.
+
+**`full_minimum` isn't revalued.** Give it in kroner of the valuation `year`, and change it whenever
+you change that year.
 
 [The record](examples/record.json) gives the months of birth and retirement, one earnings total for
 each year in that year's whole kroner, years of care for a `child` or an `adult`, and months of
@@ -106,7 +110,10 @@ Only tested:
 
 - Reading JSON, including that a misspelled, missing or repeated name is refused, and writing it.
 - The report. Two are compared whole. For generated schemes and lives, the printed figures are read
-  back, added up and redone as on a calculator.
+  back, added up and redone as on a calculator, and residence is counted again from the record by
+  the rule that's printed.
+- That the list of years goes no further than it has to, and that a year which is both too old and
+  after retirement is called retired.
 - Which years get the kroner that are left over from sharing out a component, and that the order of
   a record's rows doesn't matter.
 - The wording of refusals, and the command.

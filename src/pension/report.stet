@@ -1,4 +1,4 @@
-// Writes an estimate as plain text, with the figures that it takes to redo it on a calculator.
+// Writes an estimate as plain text, with the figures to redo its formulas on a calculator.
 import unicode
 import ./estimate { ComponentKind, Estimate, YearLine }
 import ./residence { ResidenceRules }

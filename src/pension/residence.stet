@@ -3,8 +3,8 @@ import time { Year, YearMonth }
 import ./record { Record }
 import ./units { Age, Ages, Income, Kroner, YearCount }
 
-// `full_minimum` is kroner a month, after `full_years` of residence. Less than `qualifying_years`
-// earns nothing.
+// `full_minimum` is a month's pension after `full_years` of residence, in kroner of the valuation
+// year. Less than `qualifying_years` earns nothing.
 pub data ResidenceRules {
   ages: Ages,
   qualifying_years: Age,

@@ -40,12 +40,13 @@ calculator as they're printed. Redoing a year's line also takes the scheme's G, 
 4. **The blend** is the birth cohort's `new_share` of the new formula, and the rest from the old.
 5. **Retirement age** multiplies the blend by a factor from `age_factors`, which moves in equal
    monthly steps between birthdays.
-6. **The top-up** lifts the result to the minimum: `full_minimum` kroner a month in proportion to
-   residence, rounded up. Residence counts at the scheme's `ages` until retirement, up to
-   `full_years`. Less than `qualifying_years` earns no minimum and no basic pension.
+6. **The top-up** lifts the result to the minimum. `full_minimum` is kroner a month in
+   `minimum_year`. It's revalued like earnings, and then cut in proportion to residence and rounded
+   up. Residence counts at the scheme's `ages` until retirement, up to `full_years`. Less than
+   `qualifying_years` earns no minimum and no basic pension.
 
-**`full_minimum` isn't revalued.** Give it in kroner of the valuation `year`, and change it whenever
-you change that year.
+**Without `minimum_year`, the minimum doesn't follow G.** It's then taken to be in kroner of the
+valuation `year`, whichever year that is.
 
 [The record](examples/record.json) gives the months of birth and retirement, one earnings total for
 each year in that year's whole kroner, years of care for a `child` or an `adult`, and months of

@@ -78,6 +78,7 @@
     "ages": {"from": 16, "to": 66},
     "qualifying_years": 5,
     "full_years": 40,
-    "full_minimum": 20200
+    "full_minimum": 20200,
+    "minimum_year": 2025
   }
 }

@@ -49,6 +49,14 @@ test "input that's refused prints the reason and no estimate" with scenarios {
   })
 }
 
+test "a minimum in kroner of a year with no G is refused" with scenarios {
+  with_tool(() => {
+    write_file("ahead", scheme_text.replace(`"minimum_year": 2025`, `"minimum_year": 2026`))
+    expect run_command("ahead record")
+      == refused("there is no row for 2026 in the scheme's base_amounts")
+  })
+}
+
 test "a missing file or operand exits with 2" with scenarios {
   with_tool(() => {
     expect run_command("scheme x")

@@ -48,3 +48,8 @@ grep -q '^9999 .*retired' report
 
 "$PROGRAM" --json scheme.json record.json > estimate
 grep -qx '  "monthly": 125000000000,' estimate
+
+# The largest minimum, revalued from the lowest G to the highest.
+sed 's/"full_minimum"/"minimum_year": 0, &/' scheme.json > revalued.json
+"$PROGRAM" revalued.json record.json > report
+grep -qx 'Monthly pension: 1 000 000 000 000 000 000 kr' report

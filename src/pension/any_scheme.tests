@@ -96,7 +96,13 @@ fn model(scheme: Scheme, record: Record) -> Estimate {
     0
   }
 
-  minimum = (rules.full_minimum * credited_months + full - 1) / full
+  full_minimum = if rules.minimum_year is some(year) {
+    nearest(rules.full_minimum * g, g_in(scheme, year))
+  } else {
+    rules.full_minimum
+  }
+
+  minimum = (full_minimum * credited_months + full - 1) / full
 
   formula = scheme.old_formula
   basic_monthly = nearest(scaled(g, formula.basic_pension) * credited_months, 12 * full)
@@ -204,6 +210,8 @@ test "the drawn cases reach each part of the calculation" {
     made.count(((s, _)) => s.valuation.year < 2025),
     made.count(((s, _)) => s.valuation.year > 2025),
     made.count(((_, e)) => e.components.top_up > 0),
+    made.count(((s, e)) => e.working.minimum > s.residence.full_minimum),
+    made.count(((s, e)) => e.working.minimum > 0 and s.residence.minimum_year is none),
     made.count(((_, e)) => e.components.best_years > 0 and e.components.all_years > 0),
     made.count(((_, e)) => e.working.resident_months > e.working.credited_months > 0),
     made.count(((_, e)) => e.working.resident_months > e.working.credited_months == 0),

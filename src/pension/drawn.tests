@@ -1,7 +1,7 @@
 // Draws a whole scheme and a life under it from a seed. Every figure varies, the valuation year
 // too, and the tables have each row that the life needs.
 import random { Rng }
-import time { YearMonth }
+import time { Year, YearMonth }
 import ./all_years { NewFormula }
 import ./best_years { OldFormula }
 import ./record { CareKind, Caregiving, Earnings, Record, Stay }
@@ -106,6 +106,14 @@ fn scheme(edit rng: Rng, born: Int) -> Scheme {
   }
 }
 
+fn minimum_year(edit rng: Rng, tables: Valuation) -> Year? {
+  match rng.below(4) {
+    0 => none
+    1 => tables.year
+    else => rng.choice(tables.base_amounts)?.year
+  }
+}
+
 fn later(month: YearMonth, months: Int) -> YearMonth {
   month.plus_months(months) else panic("a drawn life ends before 9999")
 }
@@ -143,7 +151,8 @@ fn record(edit rng: Rng, born: YearMonth, tables: Valuation) -> Record {
 
 pub fn draw_case(edit rng: Rng) -> (Scheme, Record) {
   born = YearMonth { year: between(edit rng, 1880, 2060), month: between(edit rng, 1, 12) }
-  drawn = scheme(edit rng, born.year)
+  var drawn = scheme(edit rng, born.year)
   life = record(edit rng, born, drawn.valuation)
+  drawn.residence.minimum_year = minimum_year(edit rng, drawn.valuation)
   (drawn, life)
 }

@@ -101,8 +101,8 @@ pub spec fn Working.follows_residence(self, scheme: Scheme) -> Bool {
   full_basic = scaled(@base_amount, scheme.old_formula.basic_pension)
   @credited_months == rules.credits(@resident_months)
     and @basic_monthly == nearest(full_basic * @credited_months, 12 * rules.full_years * 12)
-    and rules.is_met_by(@minimum, @resident_months)
-    and (@minimum == 0 or not rules.is_met_by(@minimum - 1, @resident_months))
+    and scheme.meets_minimum(@minimum, @resident_months)
+    and (@minimum == 0 or not scheme.meets_minimum(@minimum - 1, @resident_months))
 }
 
 pub spec fn Estimate.follows_blend(self, scheme: Scheme, record: Record) -> Bool {
@@ -171,9 +171,10 @@ pub fn estimate_pension(scheme: Scheme, record: Record) -> Estimate {
     ComponentKind.all.sum(kind => result.components.amount_of(kind)) == result.monthly
   }
 
-  // The pension is at least the minimum that the residence in the listed years has earned.
+  // The pension is at least the minimum that the residence in the listed years has earned, in
+  // kroner of the valuation year.
   claim if succeeds {
-    scheme.residence.is_met_by(result.monthly, result.working.resident_months)
+    scheme.meets_minimum(result.monthly, result.working.resident_months)
   }
 
   claim if succeeds {
@@ -188,7 +189,7 @@ pub fn estimate_pension(scheme: Scheme, record: Record) -> Estimate {
 
   // A top-up is never a krone more than the minimum calls for.
   claim if succeeds and result.components.top_up > 0 {
-    not scheme.residence.is_met_by(result.monthly - 1, result.working.resident_months)
+    not scheme.meets_minimum(result.monthly - 1, result.working.resident_months)
   }
 
   // Each year from the birth to the retirement is listed once, and no care credit has lowered it.
@@ -264,6 +265,7 @@ pub fn estimate_pension(scheme: Scheme, record: Record) -> Estimate {
   age_in_months = record.born.months_until(record.retires)
   age_factor = scheme.age_factor(age_in_months)
   base_amount = scheme.valuation.base_amount_in(scheme.valuation.year)
+  full_minimum = scheme.revalued_minimum()
 
   life = scheme.valuation.value_life(record)
   values = life.map(each => each.value)
@@ -284,7 +286,7 @@ pub fn estimate_pension(scheme: Scheme, record: Record) -> Estimate {
 
   // The top-up comes last, so that retiring early can't take a pension below the minimum.
   adjusted = times(blended, age_factor)
-  minimum = scheme.residence.minimum(resident_months)
+  minimum = scheme.residence.minimum(resident_months, full_minimum)
   monthly = max(adjusted, minimum)
 
   from_best = share_out(best_part, best.accruals)

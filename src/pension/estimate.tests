@@ -1,5 +1,6 @@
 import ./fixtures { month, person, round_scheme }
 import ./record { Stay }
+import ./valuation { BaseAmountRow }
 
 // Four years that are each worth 600,000 earn 20,000 a month from the best years, and a balance of
 // 432,000. The full basic pension is 10,000.
@@ -41,6 +42,30 @@ test "short residence earns part of the minimum, or none" {
     == [1_875, 0, 0, 0, 2_125, 4_000]
   expect amounts(Record { ..person([]), residence: [Stay { from: month("2020-02") }] })
     == [0, 0, 0, 0, 0, 0]
+}
+
+// Half of 16,001 goes up to 8,001, and a quarter goes down to 4,000. The person has a quarter of
+// the full residence.
+test "the minimum is revalued to the nearest krone, and then cut and rounded up" {
+  (year, minimum) = each((2020, 4_001), (2000, 2_001), (1980, 1_000))
+  var scheme = round_scheme()
+  scheme.residence.full_minimum = 16_001
+  scheme.residence.minimum_year = 2025
+  scheme.valuation.year = year
+  record = Record { ..person([]), residence: [Stay { from: month("2015-01") }] }
+  expect estimate_pension(scheme, record).monthly == minimum
+}
+
+test "G in the minimum's year has to be there once, even if there's no minimum to pay" {
+  var scheme = round_scheme()
+  scheme.residence.full_minimum = each(0, 16_000)
+  scheme.valuation.base_amounts.push(BaseAmountRow { year: 2029, amount: 1 })
+  record = each(worker(), Record { ..person([]), residence: [] })
+
+  scheme.residence.minimum_year = 2030
+  expect estimate_pension(scheme, record) fails Problem.missing(:base_amount(2030))
+  scheme.residence.minimum_year = 2029
+  expect estimate_pension(scheme, record) fails Problem.repeated(:base_amount(2029))
 }
 
 test "each year shows what it adds to the monthly amount" {

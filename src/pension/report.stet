@@ -1,9 +1,10 @@
 // Writes an estimate as plain text, with the figures to redo its formulas on a calculator.
+import time { Year }
 import unicode
 import ./estimate { ComponentKind, Estimate, YearLine }
 import ./residence { ResidenceRules }
 import ./scheme { Scheme }
-import ./units { FourPlaces, Rate, in_kroner }
+import ./units { BaseAmount, FourPlaces, Kroner, Rate, in_kroner }
 
 // `scheme` is the one that the estimate was made from.
 pub fn explain(scheme: Scheme, estimate: Estimate) -> Text {
@@ -65,6 +66,7 @@ fn formulas(scheme: Scheme, estimate: Estimate) -> Text {
   residence = "{working.credited_months}/{scheme.residence.full_months()} months of residence"
   basic = scheme.old_formula.basic_pension
   full_basic = in_kroner(basic, working.base_amount)
+  full_minimum = scheme.revalued_minimum() catch _ { panic("the scheme gave an estimate") }
   rows: List<List<Text>> = [
     [
       title(:basic_pension),
@@ -77,16 +79,28 @@ fn formulas(scheme: Scheme, estimate: Estimate) -> Text {
       kroner(working.all_years_monthly),
       "{kroner(working.balance)} accrued ÷ {number(working.divisor)} years of payment ÷ 12",
     ],
-    [
-      "Minimum",
-      kroner(working.minimum),
-      "{kroner(scheme.residence.full_minimum)} × {residence}, rounded up",
-    ],
+    ["Minimum", kroner(working.minimum), "{kroner(full_minimum)} × {residence}, rounded up"],
   ]
 
   "FORMULAS\n"
     + unicode.format_table(rows, [:left, :right])
+    + minimum_step(scheme, full_minimum)
     + counted_residence(scheme.residence, working.resident_months)
+}
+
+// Shows how the full minimum was revalued, if it was given in another year's kroner.
+fn minimum_step(scheme: Scheme, revalued: Kroner) -> Text {
+  year = scheme.minimum_year()
+  if year == scheme.valuation.year { return "" }
+
+  given = kroner(scheme.residence.full_minimum)
+  "The full minimum is {given} in kroner of {year}:"
+    + " {given} × {kroner(g_in(scheme, scheme.valuation.year))} ÷ {kroner(g_in(scheme, year))}"
+    + " = {kroner(revalued)}.\n"
+}
+
+fn g_in(scheme: Scheme, year: Year) -> BaseAmount {
+  scheme.valuation.base_amount_in(year) catch _ { panic("the estimate needed G in this year") }
 }
 
 // An estimate has only the months that count, so this says why the record may have more.

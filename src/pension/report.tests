@@ -224,8 +224,26 @@ test "a formula that's keyed in as it's printed gives the amount beside it" {
   g = numbers(text.lines()[2])[1]
   (_, part) = text.cut_text("FORMULAS")
   for line in (part else "").lines().filter(row => row.contains("÷")) {
-    formula = line.split_text("  ").last() else panic("a line has columns")
-    expect keyed_in(formula, g) == numbers(line)[0]
+    if line.split_in(ascii_set(":=")).list() is [_, step, answer] {
+      expect [keyed_in(step, g)] == numbers(answer)
+    } else {
+      formula = line.split_text("  ").last() else panic("a line has columns")
+      expect keyed_in(formula, g) == numbers(line)[0]
+    }
+  }
+}
+
+test "the Minimum line starts from the scheme's sum, or the step from that is shown" (seed: Int) {
+  (scheme, estimate, text) = drawn_report(seed)
+  given = FourPlaces(scheme.residence.full_minimum)
+  start = printed(text, "FORMULAS", "Minimum")[1]
+  step = printed(text, "FORMULAS", "The full minimum")
+  if scheme.residence.minimum_year is some(year) and year != scheme.valuation.year {
+    g_now = FourPlaces(estimate.working.base_amount)
+    g_then = FourPlaces(scheme.valuation.base_amounts.filter(row => row.year == year)[0].amount)
+    expect step == [given, FourPlaces(year), given, g_now, g_then, start]
+  } else {
+    expect step == [] and start == given
   }
 }
 

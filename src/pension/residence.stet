@@ -3,13 +3,14 @@ import time { Year, YearMonth }
 import ./record { Record }
 import ./units { Age, Ages, Income, Kroner, YearCount }
 
-// `full_minimum` is a month's pension after `full_years` of residence, in kroner of the valuation
-// year. Less than `qualifying_years` earns nothing.
+// `full_minimum` is a month's pension after `full_years` of residence, in kroner of `minimum_year`,
+// or of the valuation year if there's none. Less than `qualifying_years` earns nothing.
 pub data ResidenceRules {
   ages: Ages,
   qualifying_years: Age,
   full_years: YearCount,
   full_minimum: Income,
+  minimum_year: Year? = none,
 } where qualifying_years <= full_years, "`qualifying_years` is above `full_years`"
 
 pub type MonthCount = Int where 0 <= it <= 12
@@ -57,16 +58,16 @@ pub fn ResidenceRules.credited(self, months: Size) -> Size {
   if months < @qualifying_years * 12 { 0 } else { min(months, @full_months()) }
 }
 
-// An amount is no less than what these months earn, even by part of a krone.
-pub spec fn ResidenceRules.is_met_by(self, amount: Int, months: Int) -> Bool {
-  months < 12 * @qualifying_years
-    or amount >= @full_minimum
-    or amount * 12 * @full_years >= @full_minimum * months
+// An amount is no less than what these months earn of the `full` minimum, even by part of a krone.
+pub spec fn ResidenceRules.is_met_by(self, amount: Int, months: Int, full: Int) -> Bool {
+  months < 12 * @qualifying_years or amount >= full or amount * 12 * @full_years >= full * months
 }
 
-pub fn ResidenceRules.minimum(self, months: Size) -> Kroner {
-  claim @is_met_by(result, months)
-  claim result == 0 or not @is_met_by(result - 1, months)
+// What these months earn of `full`, which is `full_minimum` after it's been revalued.
+pub fn ResidenceRules.minimum(self, months: Size, full: Kroner) -> Kroner {
+  claim @is_met_by(result, months, full)
+  claim result == 0 or not @is_met_by(result - 1, months, full)
 
-  (@full_minimum * @credited(months)).ceil_div(@full_months())
+  // A revalued sum times the months may not fit in an Int.
+  full.mul_div(@credited(months), @full_months(), :ceiling) else panic("a part of `full` fits")
 }

@@ -24,8 +24,12 @@ test "residence stops counting at retirement" {
 
 test "the minimum grows from the qualifying time to the full time, and is rounded up" {
   rules = round_residence()
-  expect rules.minimum(each(0, 59)) == 0
-  expect rules.minimum(60) == 2_000
-  expect rules.minimum(61) == 2_034
-  expect rules.minimum(each(480, 612)) == 16_000
+  expect rules.minimum(each(0, 59), 16_000) == 0
+  expect rules.minimum(60, 16_000) == 2_000
+  expect rules.minimum(61, 16_000) == 2_034
+  expect rules.minimum(each(480, 612), 16_000) == 16_000
+}
+
+test "the largest revalued minimum is cut without overflow" {
+  expect round_residence().minimum(479, 1_000_000_000_000_000_000) == 997_916_666_666_666_667
 }

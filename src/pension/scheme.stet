@@ -6,7 +6,7 @@ import ./best_years { OldFormula }
 import ./problem { Problem, required_row }
 import ./record { Record }
 import ./residence { ResidenceRules, ordinal }
-import ./units { Age, FourPlaces, Rate, divide, nearest }
+import ./units { Age, FourPlaces, Kroner, Rate, divide, nearest }
 import ./valuation { Valuation }
 
 pub data Scheme {
@@ -43,6 +43,11 @@ pub spec fn Scheme.has_problem(self, record: Record, problem: Problem) -> Bool {
       months_past = ordinal(record.retires) - ordinal(record.born) - 12 * age
       -12 < months_past < 12 and problem.is_about(:age_factor(age), @factor_rows(age))
     }
+
+    // G in the minimum's year is needed whatever the record says.
+    :missing(:base_amount(year)) | :repeated(:base_amount(year))
+      if @residence.minimum_year == year =>
+        problem.is_about(:base_amount(year), @valuation.g_rows(year))
 
     else => @valuation.has_problem(record, problem)
   }
@@ -93,4 +98,24 @@ fn Scheme.factor_at(self, age: Int) -> Factor {
   claim if fails problem { problem.is_about(:age_factor(age), @factor_rows(age)) }
 
   required_row(@age_factors, :age_factor(age), row => row.age == age).factor
+}
+
+pub spec fn Scheme.due_as_full_minimum(self) -> Int {
+  year = @residence.minimum_year else return @residence.full_minimum
+  nearest(@residence.full_minimum * @valuation.g(@valuation.year), @valuation.g(year))
+}
+
+// An amount in kroner of the valuation year is no less than the minimum that these months earn.
+pub spec fn Scheme.meets_minimum(self, amount: Int, months: Int) -> Bool {
+  @residence.is_met_by(amount, months, @due_as_full_minimum())
+}
+
+// The year whose kroner `full_minimum` is given in.
+pub fn Scheme.minimum_year(self) -> Year { @residence.minimum_year else @valuation.year }
+
+// The full minimum, in kroner of the valuation year.
+pub fn Scheme.revalued_minimum(self) -> Kroner {
+  claim if succeeds { result == @due_as_full_minimum() }
+
+  @valuation.revalue(@residence.full_minimum, @minimum_year())
 }

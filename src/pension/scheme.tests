@@ -61,12 +61,12 @@ test "every name in a scheme is refused if it's misspelled" {
 }
 
 // A lenient reader skips a misspelled name, and so sees a scheme that lacks the real one.
-test "nothing in a scheme has a default but the end of a care credit" {
+test "nothing in a scheme has a default but the end of a care credit and the minimum's year" {
   optional = misspellings(sample_scheme)
     .filter(((_, source)) => { json.try_decode<Scheme>(source) is not none })
 
   // Three of the sample's credits have an end.
-  expect optional.map(((name, _)) => name) == ["to", "to", "to"]
+  expect optional.map(((name, _)) => name) == ["to", "to", "to", "minimum_year"]
 }
 
 test "a figure that's given twice, or too finely, is refused" {

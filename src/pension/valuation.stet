@@ -131,10 +131,9 @@ fn Valuation.standing(self, record: Record, year: Year) -> Standing {
   :counted
 }
 
-// A year without earnings needs no base amount, so the table needn't cover a whole life.
-fn Valuation.revalue(self, earnings: Income, year: Year) -> Kroner {
-  if earnings == 0 { return 0 }
-  divide(earnings * @base_amount_in(@year), @base_amount_in(year))
+// Turns kroner of `year` into kroner of the valuation year. It needs G for both, even to revalue 0.
+pub fn Valuation.revalue(self, amount: Income, year: Year) -> Kroner {
+  divide(amount * @base_amount_in(@year), @base_amount_in(year))
 }
 
 // Credits don't stack: a year with both kinds of care gets the higher one.
@@ -165,7 +164,9 @@ fn Valuation.value_year(self, record: Record, year: Year) -> ValuedYear {
   earnings = record.earnings_in(year)
   gave_care = CareKind.all.any(kind => record.gave_care(kind, year))
   if standing is not :counted { return ValuedYear { year, standing, earnings, gave_care } }
-  revalued = @revalue(earnings, year)
+
+  // A year without earnings needs no base amount, so the table needn't cover a whole life.
+  revalued = if earnings == 0 { 0 } else { @revalue(earnings, year) }
   care_credit = @care_credit(record, year)
   ValuedYear {
     year,

@@ -1,0 +1,51 @@
+// The owner's worked cases. Each changes a little in the sample scheme or the sample record.
+import ./estimate { ComponentKind, estimate_pension }
+import ./fixtures { month, sample_record, sample_scheme }
+import ./record { Record, Stay }
+import ./report { explain }
+import ./scheme { Scheme }
+import ./valuation { BaseAmountRow }
+
+// The components, and then the monthly pension.
+fn amounts(scheme: Scheme, record: Record) -> List<Int> {
+  estimate = estimate_pension(scheme, record)
+  ComponentKind.all.map(kind => estimate.components.amount_of(kind)) + [estimate.monthly]
+}
+
+fn report_of(scheme: Scheme, record: Record) -> Text {
+  explain(scheme, estimate_pension(scheme, record))
+}
+
+test "an earlier valuation year brings no top-up that isn't due" {
+  var scheme = Scheme.from_json(sample_scheme)
+  scheme.valuation.year = 2022
+  record = Record.from_json(sample_record)
+  expect amounts(scheme, record) == [2_729, 4_756, 9_102, -2_654, 0, 13_933]
+  expect report_of(scheme, record).contains(
+    "\nMinimum        12 911  17 310 × 358/480 months of residence, rounded up\n"
+      + "The full minimum is 20 200 in kroner of 2025: 20 200 × 109 784 ÷ 128 116 = 17 310.\n"
+  )
+}
+
+test "a minimum with no year is in kroner of the valuation year" {
+  var scheme = Scheme.from_json(sample_scheme)
+  scheme.valuation.year = 2022
+  scheme.residence.minimum_year = none
+  record = Record.from_json(sample_record)
+  expect amounts(scheme, record) == [2_729, 4_756, 9_102, -2_654, 1_133, 15_066]
+  expect not report_of(scheme, record).contains("The full minimum")
+}
+
+test "a later valuation year raises the minimum" {
+  var scheme = Scheme.from_json(sample_scheme)
+  scheme.valuation.year = 2026
+  scheme.valuation.base_amounts.push(BaseAmountRow { year: 2026, amount: 134_000 })
+  record = Record {
+    born: month("1959-03"),
+    retires: month("2026-03"),
+    earnings: [],
+    residence: [Stay { from: month("1959-03") }],
+  }
+
+  expect amounts(scheme, record) == [4_467, 0, 0, 0, 16_661, 21_128]
+}

@@ -29,8 +29,9 @@ up, before the next step uses it. So the report's components and formulas can be
 calculator as they're printed. Redoing a year's line also takes the scheme's G, rates and limits.
 
 1. **A year's value** is its earnings × G in the valuation `year` ÷ G in that year, or its care
-   credit (`level` G) if that's higher. A year counts if it's within `earning_ages` and before the
-   year of retirement.
+   credit (`level` G) if that's higher. A year counts if it's within `earning_ages`, before the
+   year of retirement, and not before the scheme's `first_year`, if it has one. Any other year is
+   listed with no value, and needs no G or care credit. `first_year` doesn't limit residence.
 2. **Best years.** Of the years above `floor` G, the `best_years` highest are used. Each accrues
    `rate` of its value from `floor` to `bend` G, and `upper_rate` from there to `ceiling` G. Their
    average is a year's pension, cut in proportion if fewer than `full_years` are above the floor.

@@ -2,6 +2,7 @@
   "name": "Sample scheme (not official figures)",
   "valuation": {
     "year": 2025,
+    "first_year": 1967,
     "earning_ages": {"from": 13, "to": 75},
     "care_credits": [
       {"kind": "child", "from": 1967, "to": 2009, "level": 4},

@@ -1,6 +1,7 @@
 // These tests run the real command on a simulated machine.
 import server/scenarios { CommandResult, run_command, start_command, write_file }
 import ./pension/estimate { Estimate }
+import ./pension/fixtures { early_record }
 
 const scheme_text: Str = embed "../examples/scheme.json"
 const record_text: Str = embed "../examples/record.json"
@@ -54,6 +55,21 @@ test "a minimum in kroner of a year with no G is refused" with scenarios {
     write_file("ahead", scheme_text.replace(`"minimum_year": 2025`, `"minimum_year": 2026`))
     expect run_command("ahead record")
       == refused("there is no row for 2026 in the scheme's base_amounts")
+  })
+}
+
+test "years that the tables lack are refused unless they're before first_year" with scenarios {
+  with_tool(() => {
+    write_file("early", early_record)
+    write_file("no_limit", scheme_text.replace(`"first_year": 1967,`, ""))
+    write_file("sooner", scheme_text.replace(`"first_year": 1967`, `"first_year": 1966`))
+
+    // They're 1959 to 1966, since the person was too young before that.
+    expect run_command("--json scheme early").stdout.count(`"standing": "before_scheme"`) == 8
+    expect run_command("no_limit early")
+      == refused("there is no row for child care in 1965 in the scheme's care_credits")
+    expect run_command("sooner early")
+      == refused("there is no row for 1966 in the scheme's base_amounts")
   })
 }
 

@@ -30,6 +30,8 @@ fn model_year(scheme: Scheme, record: Record, year: Int) -> ValuedYear {
     :too_young
   } else if year > record.born.year + tables.earning_ages.to {
     :too_old
+  } else if year < (tables.first_year else 0) {
+    :before_scheme
   } else {
     :counted
   }
@@ -198,6 +200,30 @@ test "more earnings or residence never lower the pension, under any scheme" (see
   expect estimate_pension(scheme, Record { ..record, residence }).monthly >= monthly
 }
 
+test "years before the scheme began need no rows, and change no amount" (seed: Int) {
+  var rng = random.new(seed)
+  (drawn, record) = draw_case(edit rng)
+  first = record.born.year + between(edit rng, 0, 90)
+  var scheme = copy drawn
+  scheme.valuation.first_year = first
+  scheme.valuation.care_credits.retain(row => row.to >= first)
+  scheme.valuation.base_amounts.retain(
+    row => row.year >= first
+      or row.year == drawn.valuation.year
+      or row.year == drawn.residence.minimum_year
+  )
+
+  var trimmed = copy record
+  trimmed.earnings.retain(row => row.year >= first)
+  trimmed.caregiving.retain(care => care.to >= first)
+  for edit care in trimmed.caregiving { care.from = max(care.from, first) }
+
+  whole = estimate_pension(scheme, record)
+  without = estimate_pension(scheme, trimmed)
+  expect Estimate { ..whole, years: [] } == Estimate { ..without, years: [] }
+  expect whole.working.resident_months == model_residence(scheme, record).size
+}
+
 // Otherwise the tests above could pass on lives that earn next to nothing.
 test "the drawn cases reach each part of the calculation" {
   cases = List.filled_by(100, seed => {
@@ -219,6 +245,9 @@ test "the drawn cases reach each part of the calculation" {
     made.count(((s, e)) => 0 < e.working.qualifying_years < s.old_formula.best_years),
     made.count(((_, e)) => e.years.any(y => y.is_best and y.valued.value > y.valued.revalued)),
     made.count(((_, e)) => e.years.any(y => y.valued.standing == :too_old)),
+    made.count(
+      ((_, e)) => e.years.any(y => y.valued.standing == :before_scheme and y.valued.gave_care)
+    ),
   ]
 
   expect reached.filter(count => count < 5) == []

@@ -154,5 +154,9 @@ pub fn draw_case(edit rng: Rng) -> (Scheme, Record) {
   var drawn = scheme(edit rng, born.year)
   life = record(edit rng, born, drawn.valuation)
   drawn.residence.minimum_year = minimum_year(edit rng, drawn.valuation)
+  if rng.below(2) == 0 {
+    drawn.valuation.first_year = born.year + figure(edit rng, -5, 60)
+  }
+
   (drawn, life)
 }

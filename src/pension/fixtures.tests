@@ -82,6 +82,17 @@ pub fn round_scheme() -> Scheme {
 pub const sample_scheme: [u8] = embed "../../examples/scheme.json"
 pub const sample_record: [u8] = embed "../../examples/record.json"
 
+// Earnings, care and residence on both sides of the sample scheme's first year.
+pub const early_record: Str = """
+  \{
+    "born": "1946-01",
+    "retires": "2013-01",
+    "residence": [\{"from": "1962-01", "to": "1971-12"}],
+    "caregiving": [\{"kind": "child", "from": 1965, "to": 1968}],
+    "earnings": [\{"year": 1966, "amount": 20000}, \{"year": 1967, "amount": 21600}]
+  }
+  """
+
 // One copy of the JSON for each name in it, with an x added to that name alone.
 pub fn misspellings(source: [u8]) -> List<(Text, Text)> {
   parts = source.utf8_lossy().split_text(`":`).map(part => "{part}")

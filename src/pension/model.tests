@@ -25,9 +25,9 @@ data Life {
 
 fn base_amount(year: Int) -> Int { 3_000 + 25 * (year - 1950) * (year - 1950) }
 
-// The sample scheme, with base amounts and credits for every year that a Life can have.
+// The sample scheme, with base amounts for every year that a Life can have.
 fn wide_scheme() -> Scheme {
-  var scheme = Scheme.from_json(sample_scheme.replace(`"from": 1967`, `"from": 1950`))
+  var scheme = Scheme.from_json(sample_scheme)
   scheme.valuation.base_amounts =
     List.filled_by(100, i => BaseAmountRow { year: 1950 + i, amount: base_amount(1950 + i) })
   scheme
@@ -76,6 +76,7 @@ fn Life.model_values(self) -> List<Int> {
   for age in 13..=75 {
     year = @born + age
     if year >= @month(62 * 12 + @retires_at).year { break }
+    if year < 1967 { continue }
     var value = nearest(@earned(age) * g, base_amount(year))
     for (kind, a, b) in @care {
       if is_between(age, a, b) and (kind == :child or year >= 1992) {

@@ -180,6 +180,7 @@ fn remarks(line: YearLine) -> Text {
     :too_young => notes.push("too young to earn")
     :too_old => notes.push("too old to earn")
     :retired => notes.push("retired, so earns nothing")
+    :before_scheme => notes.push("before the scheme began")
     :counted if valued.value > valued.revalued => notes.push("lifted by care")
     :counted if valued.gave_care => notes.push("care adds nothing")
     :counted => {}

@@ -269,6 +269,7 @@ test "the printed years add up to the printed totals, and each says how it count
     expect row.contains("too young to earn") == (valued.standing == :too_young)
     expect row.contains("too old to earn") == (valued.standing == :too_old)
     expect row.contains("retired, so earns nothing") == (valued.standing == :retired)
+    expect row.contains("before the scheme began") == (valued.standing == :before_scheme)
     expect row.contains("lifted by care") == (valued.care_credit > valued.revalued)
     expect row.contains("care adds nothing")
       == (valued.standing == :counted

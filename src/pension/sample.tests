@@ -1,6 +1,6 @@
 // The owner's worked cases. Each changes a little in the sample scheme or the sample record.
 import ./estimate { ComponentKind, estimate_pension }
-import ./fixtures { month, sample_record, sample_scheme }
+import ./fixtures { early_record, month, sample_record, sample_scheme }
 import ./record { Record, Stay }
 import ./report { explain }
 import ./scheme { Scheme }
@@ -48,4 +48,23 @@ test "a later valuation year raises the minimum" {
   }
 
   expect amounts(scheme, record) == [4_467, 0, 0, 0, 16_661, 21_128]
+}
+
+test "years before the scheme began are listed, and count only as residence" {
+  scheme = Scheme.from_json(sample_scheme)
+  record = Record.from_json(early_record)
+  expect amounts(scheme, record) == [2_669, 673, 0, 0, 1_708, 5_050]
+
+  best = estimate_pension(scheme, record).years.filter(line => line.is_best)
+  expect best.map(line => line.valued.year) == [1967, 1968]
+
+  text = report_of(scheme, record)
+  early = text.lines().filter(line => line.contains("before the scheme"))
+  expect early.map(line => line.words().list().join(" ")) == [
+    "1962 12 - - - - - - - - before the scheme began",
+    "1963 12 - - - - - - - - before the scheme began",
+    "1964 12 - - - - - - - - before the scheme began",
+    "1965 12 - - - - - - - - before the scheme began",
+    "1966 12 20 000 - - - - - - - before the scheme began",
+  ]
 }

@@ -50,7 +50,7 @@ test "a mistake in a scheme is refused, with its place" {
 
 test "a misspelled end doesn't make a care credit apply for ever" {
   expect refusal(`"to": 1991`, `"too": 1991`)
-    == `"valuation.care_credits[2]": line 9: too isn't allowed here. Did you mean to?`
+    == `"valuation.care_credits[2]": line 10: too isn't allowed here. Did you mean to?`
   expect refusal(`"to": 1991`, `"to": null`) == `"valuation.care_credits[2].to": is null`
 }
 
@@ -61,12 +61,12 @@ test "every name in a scheme is refused if it's misspelled" {
 }
 
 // A lenient reader skips a misspelled name, and so sees a scheme that lacks the real one.
-test "nothing in a scheme has a default but the end of a care credit and the minimum's year" {
+test "nothing in a scheme has a default but the end of a care credit and two years" {
   optional = misspellings(sample_scheme)
     .filter(((_, source)) => { json.try_decode<Scheme>(source) is not none })
 
   // Three of the sample's credits have an end.
-  expect optional.map(((name, _)) => name) == ["to", "to", "to", "minimum_year"]
+  expect optional.map(((name, _)) => name) == ["first_year", "to", "to", "to", "minimum_year"]
 }
 
 test "a figure that's given twice, or too finely, is refused" {

@@ -12,15 +12,17 @@ pub data BaseAmountRow { year: Year, amount: BaseAmount }
 pub data CareCredit { kind: CareKind, from: Year, to: Year = 9999, level: Multiple }
   where from <= to, "`from` is after `to`"
 
+// Earnings and care before `first_year` have no value, so the tables needn't cover those years.
 pub data Valuation {
   year: Year,
+  first_year: Year? = none,
   base_amounts: List<BaseAmountRow>,
   earning_ages: Ages,
   care_credits: List<CareCredit>,
 }
 
 // Whether a year counts toward the two formulas, and if not, why.
-pub type Standing = counted | too_young | too_old | retired
+pub type Standing = counted | too_young | too_old | retired | before_scheme
 
 pub data ValuedYear {
   year: Year,
@@ -40,8 +42,14 @@ pub spec fn Valuation.g(self, year: Int) -> Int {
   @base_amounts.first_where(row => row.year == year)?.amount else 0
 }
 
+pub spec fn Valuation.had_begun(self, year: Int) -> Bool {
+  if @first_year is some(first) { first <= year } else { true }
+}
+
 pub spec fn Valuation.counts(self, record: Record, year: Int) -> Bool {
-  @earning_ages.from <= year - record.born.year <= @earning_ages.to and year < record.retires.year
+  @earning_ages.from <= year - record.born.year <= @earning_ages.to
+    and year < record.retires.year
+    and @had_begun(year)
 }
 
 pub spec fn Valuation.due_for_earnings(self, record: Record, year: Int) -> Int {
@@ -69,6 +77,9 @@ pub spec fn Valuation.agrees_with(self, record: Record, shown: ValuedYear) -> Bo
     :too_young => year - record.born.year < @earning_ages.from
     :too_old => year - record.born.year > @earning_ages.to
     :retired => year >= record.retires.year
+    :before_scheme => not @had_begun(year)
+      and @earning_ages.from <= year - record.born.year <= @earning_ages.to
+      and year < record.retires.year
   }
 
   is_reason_true
@@ -128,6 +139,7 @@ fn Valuation.standing(self, record: Record, year: Year) -> Standing {
   if year >= record.retires.year { return :retired }
   if age < @earning_ages.from { return :too_young }
   if age > @earning_ages.to { return :too_old }
+  if @first_year is some(first) and year < first { return :before_scheme }
   :counted
 }
 

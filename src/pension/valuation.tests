@@ -76,3 +76,29 @@ test "a year of care needs exactly one credit" {
     :care_credit(:child, 2009)
   )
 }
+
+fn begun_in(first_year: Year) -> Valuation { Valuation { ..round_valuation(), first_year } }
+
+test "a year is only called before the scheme if it would otherwise count" {
+  life = begun_in(2040).value_life(Record { ..person([]), retires: month("2030-01") })
+  expect [1970, 1971, 2027, 2028, 2030].map(year => life[year - 1958].standing)
+    == [:too_young, :before_scheme, :before_scheme, :too_old, :retired]
+}
+
+test "rows are needed from the scheme's first year on" {
+  var tables = begun_in(1981)
+  tables.base_amounts.retain(row => row.year > 1981)
+  expect tables.value_life(carer([(1980, 5)], [(:adult, 1980, 1980)]))[1980 - 1958]
+    == ValuedYear { year: 1980, standing: :before_scheme, earnings: 5, gave_care: true }
+  expect tables.value_life(person([(1981, 5)])) fails Problem.missing(:base_amount(1981))
+  expect tables.value_life(carer([], [(:adult, 1980, 1981)])) fails Problem.missing(
+    :care_credit(:adult, 1981)
+  )
+}
+
+test "a mistake in the record is refused even before the scheme began" {
+  tables = begun_in(1981)
+  expect tables.value_life(person([(1980, 5), (1980, 5)])) fails Problem.repeated(:earnings(1980))
+  expect tables.value_life(person([(1957, 5)])) fails Problem.before_birth(1957)
+  expect tables.value_life(carer([], [(:child, 1957, 1960)])) fails Problem.before_birth(1957)
+}

@@ -54,6 +54,11 @@ each year in that year's whole kroner, years of care for a `child` or an `adult`
 residence. A period includes both ends, and a stay with no `to` goes on. For an estimate with future
 earnings, add forecasts of G to `base_amounts`.
 
+A record that goes past the calendar year of retirement may be true, so it gets its estimate. In
+case a year is mistyped, the top of the report says "Check the record", with the latest such year of
+earnings above 0, year of care, or start of a stay. The JSON has no such warning. **A mistyped year
+up to retirement can't be noticed,** and the end of a stay isn't checked.
+
 ## As a library
 
 The library is the folder src/pension, and it touches no files. Build a `Scheme` and a `Record` as
@@ -72,7 +77,7 @@ pub fn describe(scheme_json: [u8], record_json: [u8]) -> Text {
 ```
 
 `estimate_pension` fails with a `Problem` if a row that it needs is missing or repeated, or if an
-entry is from before the birth. `report.explain` writes the report.
+entry is from before the birth. `report.explain(scheme, record, estimate)` writes the report.
 
 ## What's proved, and what's tested
 

@@ -32,7 +32,7 @@ fn run(options: Options) {
   output = if options.as_json {
     json.pretty(json.encode(estimate)) + "\n"
   } else {
-    explain(scheme, estimate)
+    explain(scheme, record, estimate)
   }
 
   io.write_stdout(output) catch e { fail Failure.write_failed("the output is incomplete: {e}") }

@@ -2,14 +2,15 @@
 import time { Year }
 import unicode
 import ./estimate { ComponentKind, Estimate, YearLine }
+import ./record { Record }
 import ./residence { ResidenceRules }
 import ./scheme { Scheme }
 import ./units { BaseAmount, FourPlaces, Kroner, Rate, in_kroner }
 
-// `scheme` is the one that the estimate was made from.
-pub fn explain(scheme: Scheme, estimate: Estimate) -> Text {
+// `scheme` and `record` are the ones that the estimate was made from.
+pub fn explain(scheme: Scheme, record: Record, estimate: Estimate) -> Text {
   [
-    heading(scheme, estimate),
+    heading(scheme, estimate) + late_entries(record),
     components(estimate),
     formulas(scheme, estimate),
     years(estimate),
@@ -27,6 +28,28 @@ fn heading(scheme: Scheme, estimate: Estimate) -> Text {
     ],
     [],
   )
+}
+
+// An entry after the year of retirement may be true, or its year may be mistyped.
+fn late_entries(record: Record) -> Text {
+  earned = record.earnings.filter(row => row.amount > 0).map(row => row.year)
+  cared = record.caregiving.map(care => care.to)
+  arrived = record.residence.map(stay => stay.from)
+
+  var lines = ""
+  if earned.max() is some(year) and year > record.retires.year {
+    lines.add("Check the record: earnings in {year} are after retirement.\n")
+  }
+
+  if cared.max() is some(year) and year > record.retires.year {
+    lines.add("Check the record: care in {year} is after retirement.\n")
+  }
+
+  if arrived.max() is some(month) and month.year > record.retires.year {
+    lines.add("Check the record: a stay from {month} is after retirement.\n")
+  }
+
+  lines
 }
 
 table title(kind: ComponentKind) -> Str {

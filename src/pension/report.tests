@@ -8,7 +8,7 @@ import ./scheme { AgeFactor }
 const long_life_report: Str = embed "long_life_report.txt"
 
 fn report(scheme: Scheme, record: Record) -> Text {
-  explain(scheme, estimate_pension(scheme, record))
+  explain(scheme, record, estimate_pension(scheme, record))
 }
 
 // The line for a year, without its padding.
@@ -64,6 +64,38 @@ test "the basic pension shows the whole kroner that it starts from" {
   scheme.old_formula.basic_pension = 0.9
   text = report(scheme, Record { ..person([]), residence: [Stay { from: month("1999-09") }] })
   expect text.contains("6 085  115 304 (0.9 G) × 304/480 months of residence ÷ 12\n")
+}
+
+test "each kind of entry after retirement gets one line, for its latest" {
+  record = Record {
+    ..person([(2026, 5), (2031, 1), (2040, 0), (2028, 5)]),
+    caregiving: [
+      Caregiving { kind: :adult, from: 2030, to: 2030 },
+      Caregiving { kind: :child, from: 2020, to: 2033 },
+      Caregiving { kind: :child, from: 2032, to: 2032 },
+    ],
+    residence: ["2026-12", "2027-02", "2027-03", "2027-01"].map(from => Stay { from: month(from) }),
+  }
+
+  expect report(round_scheme(), record).lines()[2..7] == [
+    "Amounts are in kroner of 2025, when G is 100 000.",
+    "Check the record: earnings in 2031 are after retirement.",
+    "Check the record: care in 2033 is after retirement.",
+    "Check the record: a stay from 2027-03 is after retirement.",
+    "",
+  ]
+}
+
+// The person retires in April 2025.
+test "an entry is only pointed out from the calendar year after retirement" {
+  (at, lines) = each((month("2025-12"), 0), (month("2026-01"), 3))
+  record = Record {
+    ..person([(at.year, 5), (2040, 0)]),
+    caregiving: [Caregiving { kind: :adult, from: at.year, to: at.year }],
+    residence: [Stay { from: at, to: month("2040-01") }],
+  }
+
+  expect report(round_scheme(), record).count("Check the record") == lines
 }
 
 test "a scheme's name can't forge a line or control the terminal" {

@@ -13,7 +13,7 @@ fn amounts(scheme: Scheme, record: Record) -> List<Int> {
 }
 
 fn report_of(scheme: Scheme, record: Record) -> Text {
-  explain(scheme, estimate_pension(scheme, record))
+  explain(scheme, record, estimate_pension(scheme, record))
 }
 
 test "an earlier valuation year brings no top-up that isn't due" {
@@ -67,4 +67,22 @@ test "years before the scheme began are listed, and count only as residence" {
     "1965 12 - - - - - - - - before the scheme began",
     "1966 12 20 000 - - - - - - - before the scheme began",
   ]
+}
+
+// The monthly pension, and the report's lines from the fourth to the first blank one.
+fn mistyped(right: Str, wrong: Str) -> (Int, Text) {
+  scheme = Scheme.from_json(sample_scheme)
+  record = Record.from_json(sample_record.replace(right, wrong))
+  text = report_of(scheme, record)
+  (heading, _) = text.cut_text("\n\n")
+  (estimate_pension(scheme, record).monthly, heading.lines()[3..].join("\n"))
+}
+
+test "a year that's mistyped into the future is pointed out" {
+  expect mistyped(`"year": 2015`, `"year": 2051`)
+    == (15_644, "Check the record: earnings in 2051 are after retirement.")
+  expect mistyped("1996-01", "2996-01")
+    == (13_584, "Check the record: a stay from 2996-01 is after retirement.")
+  expect mistyped(`"to": 2017`, `"to": 2071`)
+    == (16_385, "Check the record: care in 2071 is after retirement.")
 }

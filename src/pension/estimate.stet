@@ -266,8 +266,11 @@ pub fn estimate_pension(scheme: Scheme, record: Record) -> Estimate {
   age_factor = scheme.age_factor(age_in_months)
   base_amount = scheme.valuation.base_amount_in(scheme.valuation.year)
   full_minimum = scheme.revalued_minimum()
-
   life = scheme.valuation.value_life(record)
+
+  // Nothing below can refuse, and the search is shorter here than at the end.
+  prove every problem: Problem { not scheme.has_problem(record, problem) }
+
   values = life.map(each => each.value)
   best = scheme.old_formula.calculate(values, base_amount)
   all = scheme.new_formula.calculate(values, base_amount, cohort.divisor)
@@ -301,6 +304,12 @@ pub fn estimate_pension(scheme: Scheme, record: Record) -> Estimate {
 
   // This step spares the count of the years above the floor a long search.
   prove years.map(line => line.valued.value) == values
+
+  // These do the same for the years' totals.
+  prove years.sum(line => line.best_years.accrual) == best.accruals.sum()
+  prove years.sum(line => line.all_years.accrual) == all.accruals.sum()
+  prove years.sum(line => line.best_years.monthly) == best_part
+  prove years.sum(line => line.all_years.monthly) == all_part
 
   Estimate {
     monthly,

@@ -101,6 +101,8 @@ fn Scheme.factor_at(self, age: Int) -> Factor {
 }
 
 pub spec fn Scheme.due_as_full_minimum(self) -> Int {
+  opaque
+
   year = @residence.minimum_year else return @residence.full_minimum
   nearest(@residence.full_minimum * @valuation.g(@valuation.year), @valuation.g(year))
 }
@@ -116,6 +118,7 @@ pub fn Scheme.minimum_year(self) -> Year { @residence.minimum_year else @valuati
 // The full minimum, in kroner of the valuation year.
 pub fn Scheme.revalued_minimum(self) -> Kroner {
   claim if succeeds { result == @due_as_full_minimum() }
+  claim if succeeds and @residence.minimum_year is some(year) { @valuation.g_rows(year) == 1 }
 
   @valuation.revalue(@residence.full_minimum, @minimum_year())
 }

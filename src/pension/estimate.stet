@@ -3,6 +3,7 @@
 part proof_of_more
 
 import json { Json }
+import time { Year }
 import ./all_years { Divisor }
 import ./best_years { OldFormula, are_highest }
 import ./problem { Problem }
@@ -352,14 +353,25 @@ pub proof fn more_never_lowers_the_pension(scheme: Scheme, less: Record, more: R
     }
   }
 
-  if estimate_pension(scheme, less) returns before {
-    if estimate_pension(scheme, more) returns after {
-      years_grow(scheme, less, more, before, after)
-      old_formula_grows(scheme, before, after)
-      new_formula_grows(scheme, before, after)
-      total_grows(before.years, after.years, line => line.resident_months)
-      residence_pays_more(scheme, before.working, after.working)
-      pension_grows(scheme, less, more, before, after)
+  estimate_grows(scheme, less, more)
+}
+
+// Two records that differ only in earnings and care from before the scheme began get the same
+// pension.
+pub proof fn early_years_never_change_the_pension(scheme: Scheme, one: Record, other: Record) {
+  require one.born == other.born, one.retires == other.retires, one.residence == other.residence
+  require every year: Year {
+    if scheme.valuation.had_begun(year) {
+      one.earned(year) == other.earned(year)
+        and one.cared(:child, year) == other.cared(:child, year)
+        and one.cared(:adult, year) == other.cared(:adult, year)
     }
   }
+
+  claim if estimate_pension(scheme, one) returns first {
+    if estimate_pension(scheme, other) returns second { first.monthly == second.monthly }
+  }
+
+  estimate_grows(scheme, one, other)
+  estimate_grows(scheme, other, one)
 }

@@ -52,26 +52,30 @@ proof fn value_grows(
   a: ValuedYear,
   b: ValuedYear,
 ) {
-  require more.includes(less), a.year == b.year
+  require valuation.includes_since_start(more, less), a.year == b.year
   require valuation.agrees_with(less, a), valuation.agrees_with(more, b)
   claim a.revalued <= b.revalued and a.care_credit <= b.care_credit
 
-  part_grows(
-    less.earned(a.year),
-    more.earned(a.year),
-    valuation.g(valuation.year),
-    valuation.g(a.year),
-  )
+  if valuation.had_begun(a.year) {
+    part_grows(
+      less.earned(a.year),
+      more.earned(a.year),
+      valuation.g(valuation.year),
+      valuation.g(a.year),
+    )
+  }
 }
 
 proof fn months_grow(rules: ResidenceRules, less: Record, more: Record, year: Int) {
-  require more.includes(less)
+  require more.born == less.born, more.retires == less.retires
+  require every stay in less.residence { more.residence.has(stay) }
   claim rules.counted_in(less, year) <= rules.counted_in(more, year)
   claim if year > less.retires.year { rules.counted_in(less, year) == 0 }
 }
 
 proof fn years_grow(scheme: Scheme, less: Record, more: Record, before: Estimate, after: Estimate) {
-  require more.includes(less), before.lists(scheme, less), after.lists(scheme, more)
+  require scheme.valuation.includes_since_start(more, less)
+  require before.lists(scheme, less), after.lists(scheme, more)
   claim is_no_worse(before.years, after.years) by {
     prove every age, line in before.years {
       if age < after.years.size {
@@ -276,4 +280,26 @@ proof fn pension_grows(
   )
   part_grows(before.working.all_years_monthly, after.working.all_years_monthly, new_units, 10_000)
   part_grows(before.working.blended, after.working.blended, after.working.age_factor.units, 10_000)
+}
+
+proof fn estimate_grows(scheme: Scheme, less: Record, more: Record) {
+  require scheme.valuation.includes_since_start(more, less)
+  claim if estimate_pension(scheme, less) returns before {
+    if estimate_pension(scheme, more) returns after {
+      after.monthly >= before.monthly and every age, line in before.years {
+        line.valued.value <= (after.years.get(age)?.valued.value else 0)
+      }
+    }
+  }
+
+  if estimate_pension(scheme, less) returns before {
+    if estimate_pension(scheme, more) returns after {
+      years_grow(scheme, less, more, before, after)
+      old_formula_grows(scheme, before, after)
+      new_formula_grows(scheme, before, after)
+      total_grows(before.years, after.years, line => line.resident_months)
+      residence_pays_more(scheme, before.working, after.working)
+      pension_grows(scheme, less, more, before, after)
+    }
+  }
 }

@@ -52,6 +52,20 @@ pub spec fn Valuation.counts(self, record: Record, year: Int) -> Bool {
     and @had_begun(year)
 }
 
+// As `Record.includes`, but earnings and care from before the scheme began may be anything.
+pub spec fn Valuation.includes_since_start(self, more: Record, less: Record) -> Bool {
+  more.born == less.born
+    and more.retires == less.retires
+    and (every stay in less.residence { more.residence.has(stay) })
+    and every year: Year {
+      if @had_begun(year) {
+        more.earned(year) >= less.earned(year)
+          and (more.cared(:child, year) or not less.cared(:child, year))
+          and (more.cared(:adult, year) or not less.cared(:adult, year))
+      }
+    }
+}
+
 pub spec fn Valuation.due_for_earnings(self, record: Record, year: Int) -> Int {
   if @counts(record, year) { nearest(record.earned(year) * @g(@year), @g(year)) } else { 0 }
 }

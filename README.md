@@ -61,8 +61,11 @@ up to retirement can't be noticed,** and the end of a stay isn't checked.
 
 ## As a library
 
-The library is the folder src/pension, and it touches no files. Build a `Scheme` and a `Record` as
-plain values, or read them from JSON. This goes in a file in src:
+The library is the folder src/pension, and it touches no files. Another project uses it by copying
+that folder into its own src. The folder's tests read examples/scheme.json and examples/record.json,
+so copy those too, or leave out the .tests files.
+
+Build a `Scheme` and a `Record` as plain values, or read them from JSON. This goes in a file in src:
 
 ```stet
 import ./pension/estimate { estimate_pension }
@@ -99,13 +102,16 @@ And of every estimate that it gives:
 - The two formulas, the basic pension, the blend and the age factor give the amounts that are
   described above, to the krone.
 - The five components add up to the monthly pension, to the krone.
-- The pension is never below the minimum that residence has earned, and a top-up goes no further
-  than that. Each month of residence counts once, however many stays cover it.
+- The pension is never below the minimum that residence has earned, revalued from `minimum_year` to
+  the valuation year, and a top-up goes no further than that. Each month of residence counts once,
+  however many stays cover it.
 - The years' contributions add up to the components Best years and All years, and each is less than
   a krone from its exact share.
 - Adding care or a stay to a record, or earning more in any year, never lowers the monthly pension
   or any year's value. That compares two records that both get an estimate: a new year that the
   tables don't cover is refused.
+- Earnings and care from before `first_year` never change the monthly pension, and need no row of
+  the tables. That too compares two records that both get an estimate.
 
 The proofs start from a `Scheme` and a `Record`, and stop at the `Estimate`. They show that the
 calculation follows this page, and not that this page or the tables follow the law.
@@ -116,9 +122,9 @@ limits, and that no range is backward.
 Only tested:
 
 - Reading JSON, including that a misspelled, missing or repeated name is refused, and writing it.
-- The report. Two are compared whole. For generated schemes and lives, the printed figures are read
-  back, added up and redone as on a calculator, and residence is counted again from the record by
-  the rule that's printed.
+- The report, including its "Check the record" lines. Two reports are compared whole. For generated
+  schemes and lives, the printed figures are read back, added up and redone as on a calculator, and
+  residence is counted again from the record by the rule that's printed.
 - That the list of years goes no further than it has to, and that a year which is both too old and
   after retirement is called retired.
 - Which years get the kroner that are left over from sharing out a component, and that the order of

@@ -56,8 +56,8 @@ earnings, add forecasts of G to `base_amounts`.
 
 A record that goes past the calendar year of retirement may be true, so it gets its estimate. In
 case a year is mistyped, the top of the report says "Check the record", with the latest such year of
-earnings above 0, year of care, or start of a stay. The JSON has no such warning. **A mistyped year
-up to retirement can't be noticed,** and the end of a stay isn't checked.
+earnings above 0, year of care, start of a stay, or end of a stay. The JSON has no such warning.
+**A mistyped year up to retirement can't be noticed.**
 
 ## As a library
 

@@ -35,6 +35,7 @@ fn late_entries(record: Record) -> Text {
   earned = record.earnings.filter(row => row.amount > 0).map(row => row.year)
   cared = record.caregiving.map(care => care.to)
   arrived = record.residence.map(stay => stay.from)
+  left = record.residence.filter_map(stay => stay.to)
 
   var lines = ""
   if earned.max() is some(year) and year > record.retires.year {
@@ -47,6 +48,10 @@ fn late_entries(record: Record) -> Text {
 
   if arrived.max() is some(month) and month.year > record.retires.year {
     lines.add("Check the record: a stay from {month} is after retirement.\n")
+  }
+
+  if left.max() is some(month) and month.year > record.retires.year {
+    lines.add("Check the record: a stay to {month} ends after retirement.\n")
   }
 
   lines

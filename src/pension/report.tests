@@ -74,25 +74,31 @@ test "each kind of entry after retirement gets one line, for its latest" {
       Caregiving { kind: :child, from: 2020, to: 2033 },
       Caregiving { kind: :child, from: 2032, to: 2032 },
     ],
-    residence: ["2026-12", "2027-02", "2027-03", "2027-01"].map(from => Stay { from: month(from) }),
+    residence: [
+      Stay { from: month("2026-12"), to: month("2034-12") },
+      Stay { from: month("2027-02"), to: month("2035-02") },
+      Stay { from: month("2027-03") },
+      Stay { from: month("2027-01"), to: month("2035-01") },
+    ],
   }
 
-  expect report(round_scheme(), record).lines()[2..7] == [
+  expect report(round_scheme(), record).lines()[2..8] == [
     "Amounts are in kroner of 2025, when G is 100 000.",
     "Check the record: earnings in 2031 are after retirement.",
     "Check the record: care in 2033 is after retirement.",
     "Check the record: a stay from 2027-03 is after retirement.",
+    "Check the record: a stay to 2035-02 ends after retirement.",
     "",
   ]
 }
 
 // The person retires in April 2025.
 test "an entry is only pointed out from the calendar year after retirement" {
-  (at, lines) = each((month("2025-12"), 0), (month("2026-01"), 3))
+  (at, lines) = each((month("2025-12"), 0), (month("2026-01"), 4))
   record = Record {
     ..person([(at.year, 5), (2040, 0)]),
     caregiving: [Caregiving { kind: :adult, from: at.year, to: at.year }],
-    residence: [Stay { from: at, to: month("2040-01") }],
+    residence: [Stay { from: at, to: at }, Stay { from: at }],
   }
 
   expect report(round_scheme(), record).count("Check the record") == lines

@@ -85,4 +85,6 @@ test "a year that's mistyped into the future is pointed out" {
     == (13_584, "Check the record: a stay from 2996-01 is after retirement.")
   expect mistyped(`"to": 2017`, `"to": 2071`)
     == (16_385, "Check the record: care in 2071 is after retirement.")
+  expect mistyped("1994-12", "2994-12")
+    == (16_350, "Check the record: a stay to 2994-12 ends after retirement.")
 }

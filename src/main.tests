@@ -5,13 +5,14 @@ import ./pension/fixtures { early_record }
 
 const scheme_text: Str = embed "../examples/scheme.json"
 const record_text: Str = embed "../examples/record.json"
+const working_text: Str = embed "../examples/still_working.json"
 const report_text: Str = embed "../examples/report.txt"
 
 fn with_tool(scene: fn()) {
   scenarios.run(
     main,
     autostart: false,
-    files: [("scheme", scheme_text), ("record", record_text)],
+    files: [("scheme", scheme_text), ("record", record_text), ("working", working_text)],
     scene,
   )
 }
@@ -30,6 +31,26 @@ test "--json prints the whole estimate" with scenarios {
   expected = estimate_pension(Scheme.from_json(scheme_text), Record.from_json(record_text))
   with_tool(() => {
     expect json.decode_strict<Estimate>(run_command("--json scheme record").stdout) == expected
+  })
+}
+
+test "--json gives the expected earnings that each year used" with scenarios {
+  with_tool(() => {
+    estimate = json.parse(run_command("--json scheme working").stdout)
+    years = estimate.at("years")
+      .items()
+      .map(line => ["year", "earnings", "expected"].map(name => line.at("valued").at(name).int()))
+
+    expect years[2022 - 1959] == [2022, 153_700, 0]
+    expect years.last_items(2) == [[2028, 0, 300_000], [2029, 0, 0]]
+  })
+}
+
+test "a year with both recorded and expected earnings is refused" with scenarios {
+  with_tool(() => {
+    write_file("both", working_text.replace("153700}", `153700}, {"year": 2024, "amount": 0}`))
+    expect run_command("scheme both")
+      == refused("there is more than one row for 2024 in the record's earnings")
   })
 }
 

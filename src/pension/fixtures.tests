@@ -81,6 +81,7 @@ pub fn round_scheme() -> Scheme {
 
 pub const sample_scheme: [u8] = embed "../../examples/scheme.json"
 pub const sample_record: [u8] = embed "../../examples/record.json"
+pub const working_record: [u8] = embed "../../examples/still_working.json"
 
 // Earnings, care and residence on both sides of the sample scheme's first year.
 pub const early_record: Str = """

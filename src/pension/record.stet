@@ -7,6 +7,11 @@ import ./units { Income }
 // A year's total earnings, in that year's kroner.
 pub data Earnings { year: Year, amount: Income }
 
+// What's expected to be earned in each of these years, including both ends, in kroner of the
+// valuation year. Without a `to`, it goes on.
+pub data ExpectedEarnings { from: Year, to: Year? = none, amount: Income }
+  where from <= (to else from), "`from` is after `to`"
+
 // Who was cared for: a young child, or an adult who is ill, disabled or old.
 pub type CareKind = child | adult
 
@@ -22,6 +27,7 @@ pub data Record {
   born: YearMonth,
   retires: YearMonth,
   earnings: List<Earnings>,
+  expected: List<ExpectedEarnings> = [],
   caregiving: List<Caregiving> = [],
   residence: List<Stay>,
 } where born <= retires, "`retires` is before `born`"
@@ -35,15 +41,29 @@ pub spec fn Record.earned(self, year: Int) -> Int {
   @earnings.first_where(row => row.year == year)?.amount else 0
 }
 
+pub spec fn Record.expects(self, year: Int) -> Int {
+  @expected.first_where(period => period.from <= year <= (period.to else year))?.amount else 0
+}
+
+pub spec fn Record.earnings_rows(self, year: Int) -> Int {
+  @earnings.count(row => row.year == year)
+}
+
+pub spec fn Record.expected_periods(self, year: Int) -> Int {
+  @expected.count(period => period.from <= year <= (period.to else year))
+}
+
 pub spec fn Record.cared(self, kind: CareKind, year: Int) -> Bool {
   any care in @caregiving { care.kind == kind and care.from <= year <= care.to }
 }
 
-// The same person with all of the other record's care and stays, and no less earned in any year.
+// The same person with all of the other record's care and stays, and no less earned or expected in
+// any year.
 pub spec fn Record.includes(self, other: Record) -> Bool {
   @born == other.born
     and @retires == other.retires
     and (every year: Year { @earned(year) >= other.earned(year) })
+    and (every year: Year { @expects(year) >= other.expects(year) })
     and (every care in other.caregiving { @caregiving.has(care) })
     and every stay in other.residence { @residence.has(stay) }
 }
@@ -53,6 +73,20 @@ pub fn Record.earnings_in(self, year: Year) -> Income {
 
   row = optional_row(@earnings, :earnings(year), each => each.year == year) else return 0
   row.amount
+}
+
+// A period can't share the year with another, or with an earnings row, even one of 0.
+pub fn Record.expected_in(self, year: Year) -> Income {
+  claim if succeeds { result == @expects(year) }
+
+  period = optional_row(
+    @expected,
+    :earnings(year),
+    each => each.from <= year <= (each.to else year),
+  ) else return 0
+
+  if @earnings.any(row => row.year == year) { fail Problem.repeated(:earnings(year)) }
+  period.amount
 }
 
 pub fn Record.gave_care(self, kind: CareKind, year: Year) -> Bool {
@@ -69,6 +103,7 @@ pub fn Record.was_resident(self, month: YearMonth) -> Bool {
 pub spec fn Record.is_unborn_in(self, year: Int) -> Bool {
   (year < @born.year and any row in @earnings { row.year == year })
     or (year < @born.year and any care in @caregiving { care.from == year })
+    or (year < @born.year and any period in @expected { period.from == year })
     or any stay in @residence { stay.from < @born and stay.from.year == year }
 }
 
@@ -87,6 +122,10 @@ pub fn Record.check_dates(self) {
     if care.from < @born.year { fail Problem.before_birth(care.from) }
   }
 
+  for period in @expected {
+    if period.from < @born.year { fail Problem.before_birth(period.from) }
+  }
+
   for stay in @residence {
     if stay.from < @born { fail Problem.before_birth(stay.from.year) }
   }
@@ -96,7 +135,7 @@ pub spec fn Record.ends_before(self, year: Int) -> Bool {
   (every row in @earnings { row.year < year }) and every care in @caregiving { care.to < year }
 }
 
-// The year of retirement, or of the last entry if that's later.
+// The year of retirement, or of the last recorded earnings or care if that's later.
 pub fn Record.last_year(self) -> Year {
   claim result >= @retires.year
   claim @ends_before(result + 1)

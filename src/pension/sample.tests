@@ -1,6 +1,6 @@
 // The owner's worked cases. Each changes a little in the sample scheme or the sample record.
 import ./estimate { ComponentKind, estimate_pension }
-import ./fixtures { early_record, month, sample_record, sample_scheme }
+import ./fixtures { early_record, month, sample_record, sample_scheme, working_record }
 import ./record { Record, Stay }
 import ./report { explain }
 import ./scheme { Scheme }
@@ -87,4 +87,10 @@ test "a year that's mistyped into the future is pointed out" {
     == (16_385, "Check the record: care in 2071 is after retirement.")
   expect mistyped("1994-12", "2994-12")
     == (16_350, "Check the record: a stay to 2994-12 ends after retirement.")
+}
+
+test "someone who is still working is paid for what they expect to earn" {
+  scheme = Scheme.from_json(sample_scheme)
+  record = Record.from_json(working_record)
+  expect amounts(scheme, record) == [3_568, 6_942, 12_303, 4_506, 0, 27_319]
 }

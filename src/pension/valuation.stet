@@ -24,10 +24,12 @@ pub data Valuation {
 // Whether a year counts toward the two formulas, and if not, why.
 pub type Standing = counted | too_young | too_old | retired | before_scheme
 
+// `expected` is the expected earnings that were used, so it's 0 in a year that doesn't count.
 pub data ValuedYear {
   year: Year,
   standing: Standing,
   earnings: Income,
+  expected: Income = 0,
   gave_care: Bool = false,
   revalued: Kroner = 0,
   care_credit: Kroner = 0,
@@ -60,14 +62,17 @@ pub spec fn Valuation.includes_since_start(self, more: Record, less: Record) -> 
     and every year: Year {
       if @had_begun(year) {
         more.earned(year) >= less.earned(year)
+          and more.expects(year) >= less.expects(year)
           and (more.cared(:child, year) or not less.cared(:child, year))
           and (more.cared(:adult, year) or not less.cared(:adult, year))
       }
     }
 }
 
+// No estimate is given if a counted year has both recorded and expected earnings.
 pub spec fn Valuation.due_for_earnings(self, record: Record, year: Int) -> Int {
-  if @counts(record, year) { nearest(record.earned(year) * @g(@year), @g(year)) } else { 0 }
+  if not @counts(record, year) { return 0 }
+  nearest(record.earned(year) * @g(@year), @g(year)) + record.expects(year)
 }
 
 pub spec fn Valuation.due_for_kind(self, record: Record, kind: CareKind, year: Int) -> Int {
@@ -98,6 +103,7 @@ pub spec fn Valuation.agrees_with(self, record: Record, shown: ValuedYear) -> Bo
 
   is_reason_true
     and shown.earnings == record.earned(year)
+    and shown.expected == (if @counts(record, year) { record.expects(year) } else { 0 })
     and shown.gave_care == (record.cared(:child, year) or record.cared(:adult, year))
     and shown.revalued == @due_for_earnings(record, year)
     and shown.care_credit == @due_for_care(record, year)
@@ -108,7 +114,7 @@ pub spec fn Valuation.agrees_with(self, record: Record, shown: ValuedYear) -> Bo
 pub spec fn Valuation.has_problem(self, record: Record, problem: Problem) -> Bool {
   match problem {
     :before_birth(year) => record.is_unborn_in(year)
-    :repeated(:earnings(year)) => record.earnings.count(row => row.year == year) > 1
+    :repeated(:earnings(year)) => @earnings_given(record, year) > 1
 
     :missing(:base_amount(year)) | :repeated(:base_amount(year)) => {
       is_needed = year == @year or (@counts(record, year) and record.earned(year) > 0)
@@ -124,6 +130,11 @@ pub spec fn Valuation.has_problem(self, record: Record, problem: Problem) -> Boo
   }
 }
 
+// How many times the record gives a year's earnings. A period only applies in years that count.
+pub spec fn Valuation.earnings_given(self, record: Record, year: Int) -> Int {
+  record.earnings_rows(year) + if @counts(record, year) { record.expected_periods(year) } else { 0 }
+}
+
 pub spec fn Valuation.g_rows(self, year: Int) -> Int {
   @base_amounts.count(row => row.year == year)
 }
@@ -134,7 +145,7 @@ pub spec fn Valuation.credit_rows(self, kind: CareKind, year: Int) -> Int {
 
 // No row that this year takes is missing or repeated.
 spec fn Valuation.has_rows_for(self, record: Record, year: Int) -> Bool {
-  record.earnings.count(row => row.year == year) <= 1
+  @earnings_given(record, year) <= 1
     and (not @counts(record, year)
       or ((record.earned(year) == 0 or @g_rows(year) == 1)
         and (not record.cared(:child, year) or @credit_rows(:child, year) == 1)
@@ -191,13 +202,15 @@ fn Valuation.value_year(self, record: Record, year: Year) -> ValuedYear {
   gave_care = CareKind.all.any(kind => record.gave_care(kind, year))
   if standing is not :counted { return ValuedYear { year, standing, earnings, gave_care } }
 
-  // A year without earnings needs no base amount, so the table needn't cover a whole life.
-  revalued = if earnings == 0 { 0 } else { @revalue(earnings, year) }
+  // Only recorded earnings need a base amount, so the table needn't cover a whole life.
+  expected = record.expected_in(year)
+  revalued = if earnings == 0 { expected } else { @revalue(earnings, year) }
   care_credit = @care_credit(record, year)
   ValuedYear {
     year,
     standing,
     earnings,
+    expected,
     gave_care,
     revalued,
     care_credit,

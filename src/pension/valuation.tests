@@ -1,6 +1,6 @@
 import ./fixtures { month, person, round_valuation }
 import ./problem { Problem }
-import ./record { Caregiving }
+import ./record { Caregiving, ExpectedEarnings }
 
 fn valued(record: Record, year: Int) -> ValuedYear {
   round_valuation().value_life(record)[year - record.born.year]
@@ -101,4 +101,56 @@ test "a mistake in the record is refused even before the scheme began" {
   expect tables.value_life(person([(1980, 5), (1980, 5)])) fails Problem.repeated(:earnings(1980))
   expect tables.value_life(person([(1957, 5)])) fails Problem.before_birth(1957)
   expect tables.value_life(carer([], [(:child, 1957, 1960)])) fails Problem.before_birth(1957)
+}
+
+fn expecting(earnings: [(Int, Int)], periods: [(Year, Year?, Income)]) -> Record {
+  Record {
+    ..person(earnings),
+    expected: periods.map(((from, to, amount)) => ExpectedEarnings { from, to, amount }),
+  }
+}
+
+test "expected earnings are a year's revalued earnings, and need no G" {
+  tables = Valuation { ..round_valuation(), base_amounts: [] }
+  life = tables.value_life(expecting([], [(1980, 1981, 7)]))
+  expect life.filter(each => each.value > 0) == [1980, 1981].map(year => ValuedYear {
+    year,
+    standing: :counted,
+    earnings: 0,
+    expected: 7,
+    revalued: 7,
+    value: 7,
+  })
+}
+
+test "expected earnings apply only in years that count, and add no years to the list" {
+  (first_year, first) = each((1900, 1971), (1981, 1981))
+  (retires, last) = each((month("2025-12"), 2024), (month("2030-01"), 2027))
+  record = Record { ..expecting([], [(1958, each(none, some(9999)), 7)]), retires }
+  life = begun_in(first_year).value_life(record)
+  expect life.last()?.year == retires.year
+  for line in life {
+    used = if first <= line.year <= last { 7 } else { 0 }
+    expect line.expected == used and line.value == used
+  }
+}
+
+test "a counted year with two periods, or a period and a row, is refused even if one is 0" {
+  (one, other) = (each(0, 7), each(0, 7))
+  record = each(
+    expecting([], [(1990, none, one), (1980, 1990, other)]),
+    expecting([(1990, one)], [(1980, none, other)]),
+  )
+
+  expect valued(record, 1990) fails Problem.repeated(:earnings(1990))
+}
+
+test "periods and rows may overlap in a year that doesn't count" {
+  year = each(1970, 1980, 2025)
+  life = begun_in(1981).value_life(expecting([(year, 5)], [(year, year, 7), (year, year, 8)]))
+  expect life == begun_in(1981).value_life(person([(year, 5)]))
+}
+
+test "a period from before the year of birth is refused" {
+  expect valued(expecting([], [(1957, none, 7)]), 1980) fails Problem.before_birth(1957)
 }

@@ -175,7 +175,8 @@ fn years(estimate: Estimate) -> Text {
 }
 
 fn has_figures(line: YearLine) -> Bool {
-  line.resident_months > 0 or line.valued.earnings > 0 or line.valued.gave_care
+  valued = line.valued
+  line.resident_months > 0 or valued.earnings > 0 or valued.expected > 0 or valued.gave_care
 }
 
 fn year_row(line: YearLine) -> List<Text> {
@@ -214,6 +215,7 @@ fn remarks(line: YearLine) -> Text {
     :counted => {}
   }
 
+  if valued.expected > 0 { notes.push("expected earnings") }
   notes.join(", ")
 }
 

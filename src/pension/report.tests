@@ -2,7 +2,7 @@ import random
 import ./drawn { draw_case }
 import ./estimate { estimate_pension }
 import ./fixtures { month, person, round_scheme, sample_scheme }
-import ./record { Caregiving, Record, Stay }
+import ./record { Caregiving, ExpectedEarnings, Record, Stay }
 import ./scheme { AgeFactor }
 
 const long_life_report: Str = embed "long_life_report.txt"
@@ -29,6 +29,22 @@ test "a year that earns nothing says why" {
   expect line_for(text, 1970) == "1970 - 500 - - - - - - - too young to earn"
   expect line_for(text, 2028) == "2028 - 900 - - - - - - - retired, so earns nothing"
   expect line_for(text, 2030) == "2030 - - - - - - - - - retired, so earns nothing"
+}
+
+test "a year is listed for expected earnings alone, if they're above 0" {
+  record = Record {
+    ..person([]),
+    expected: [
+      ExpectedEarnings { from: 2020, to: 2023, amount: 0 },
+      ExpectedEarnings { from: 2024, to: 2040, amount: 1 },
+    ],
+    residence: [],
+  }
+
+  text = report(round_scheme(), record)
+  expect line_for(text, 2024) == "2024 - - 1 - 1 - - - - expected earnings"
+  expect line_for(text, each(2023, 2025)) == "no line"
+  expect not text.contains("Check the record")
 }
 
 test "an empty record is explained too" {

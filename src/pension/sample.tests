@@ -1,7 +1,7 @@
 // The owner's worked cases. Each changes a little in the sample scheme or the sample record.
 import ./estimate { ComponentKind, estimate_pension }
 import ./fixtures { early_record, month, sample_record, sample_scheme, working_record }
-import ./record { Record, Stay }
+import ./record { Caregiving, Record, Stay }
 import ./report { explain }
 import ./scheme { Scheme }
 import ./valuation { BaseAmountRow }
@@ -89,8 +89,38 @@ test "a year that's mistyped into the future is pointed out" {
     == (16_350, "Check the record: a stay to 2994-12 ends after retirement.")
 }
 
+// A year's cells from "Earned then" to "Value", and its remarks.
+fn cells(report: Str, year: Int) -> List<Text> {
+  line = report.lines().first_where(each => each.starts_with("{year} ")) else return []
+  all = line.split_text("  ").map(cell => "{cell.trim()}").filter(cell => not cell.is_empty())
+  all[2..6] + all[10..]
+}
+
 test "someone who is still working is paid for what they expect to earn" {
   scheme = Scheme.from_json(sample_scheme)
   record = Record.from_json(working_record)
   expect amounts(scheme, record) == [3_568, 6_942, 12_303, 4_506, 0, 27_319]
+
+  text = report_of(scheme, record)
+  expect not text.contains("Check the record")
+  for year in 2023..=2025 {
+    expect cells(text, year) == ["-", "600 000", "-", "600 000", "best year, expected earnings"]
+  }
+
+  for year in 2026..=2028 {
+    expect cells(text, year) == ["-", "300 000", "-", "300 000", "expected earnings"]
+  }
+}
+
+test "care lifts expected earnings like any others" {
+  scheme = Scheme.from_json(sample_scheme)
+  var record = Record.from_json(working_record)
+  record.caregiving.push(Caregiving { kind: :adult, from: 2025, to: 2026 })
+  expect estimate_pension(scheme, record).monthly == 27_511
+
+  text = report_of(scheme, record)
+  expect cells(text, 2025)
+    == ["-", "600 000", "576 522", "600 000", "best year, care adds nothing, expected earnings"]
+  expect cells(text, 2026)
+    == ["-", "300 000", "576 522", "576 522", "lifted by care, expected earnings"]
 }

@@ -1,9 +1,9 @@
 // Tries drawn schemes and lives against a plain model, and against the harm that must never happen.
 import random
 import time { YearMonth }
-import ./drawn { between, draw_care, draw_case, draw_stay }
+import ./drawn { between, covers, draw_care, draw_case, draw_stay }
 import ./estimate { Components, Contribution, Estimate, Working, YearLine, estimate_pension }
-import ./record { Earnings, Record }
+import ./record { Earnings, ExpectedEarnings, Record }
 import ./scheme { Scheme }
 import ./units { FourPlaces }
 import ./valuation { Standing, ValuedYear }
@@ -39,10 +39,11 @@ fn model_year(scheme: Scheme, record: Record, year: Int) -> ValuedYear {
   listed = ValuedYear { year, standing, earnings, gave_care: kinds.size > 0 }
   if standing != :counted { return listed }
   g = g_in(scheme, tables.year)
-  revalued = nearest(earnings * g, g_in(scheme, year))
+  expected = record.expected.filter(period => covers(period, year)).sum(period => period.amount)
+  revalued = if expected > 0 { expected } else { nearest(earnings * g, g_in(scheme, year)) }
   credits = tables.care_credits.filter(row => kinds.has(row.kind) and row.from <= year <= row.to)
   care_credit = credits.map(row => scaled(g, row.level)).max() else 0
-  ValuedYear { ..listed, revalued, care_credit, value: max(revalued, care_credit) }
+  ValuedYear { ..listed, expected, revalued, care_credit, value: max(revalued, care_credit) }
 }
 
 // The year of each month of residence.
@@ -188,16 +189,47 @@ test "more care never lowers a year or the pension, under any scheme" (seed: Int
 
 test "more earnings or residence never lower the pension, under any scheme" (seed: Int) {
   var rng = random.new(seed)
-  (scheme, record) = draw_case(edit rng)
+  (scheme, drawn) = draw_case(edit rng)
+
+  // A row in a year of expected earnings would be refused.
+  year = drawn.born.year + between(edit rng, 0, 80)
+  record = Record { ..drawn, expected: drawn.expected.filter(period => not covers(period, year)) }
   monthly = estimate_pension(scheme, record).monthly
 
-  year = record.born.year + between(edit rng, 0, 80)
   amount = record.earnings_in(year) + between(edit rng, 1, 5 * g_in(scheme, year))
   earnings = record.earnings.filter(row => row.year != year) + [Earnings { year, amount }]
   expect estimate_pension(scheme, Record { ..record, earnings }).monthly >= monthly
 
   residence = record.residence + [draw_stay(edit rng, record.born)]
   expect estimate_pension(scheme, Record { ..record, residence }).monthly >= monthly
+}
+
+test "expecting more never lowers the pension, under any scheme" (seed: Int) {
+  var rng = random.new(seed)
+  (scheme, record) = draw_case(edit rng)
+  var more = copy record
+  for edit period in more.expected { period.amount += rng.below(period.amount + 2) }
+  expect estimate_pension(scheme, Record { ..record, expected: [] }).monthly
+    <= estimate_pension(scheme, record).monthly
+    <= estimate_pension(scheme, more).monthly
+}
+
+test "a year pays the same if it's expected and not recorded, under any scheme" (seed: Int) {
+  var rng = random.new(seed)
+  (scheme, record) = draw_case(edit rng)
+  g = g_in(scheme, scheme.valuation.year)
+  var moved = Record { ..record, earnings: [] }
+  for row in record.earnings {
+    if rng.below(2) == 0 {
+      moved.earnings.push(row)
+    } else {
+      amount = nearest(row.amount * g, g_in(scheme, row.year))
+      moved.expected.push(ExpectedEarnings { from: row.year, to: row.year, amount })
+    }
+  }
+
+  expect Estimate { ..estimate_pension(scheme, moved), years: [] }
+    == Estimate { ..estimate_pension(scheme, record), years: [] }
 }
 
 test "years before the scheme began need no rows, and change no amount" (seed: Int) {
@@ -217,6 +249,8 @@ test "years before the scheme began need no rows, and change no amount" (seed: I
   trimmed.earnings.retain(row => row.year >= first)
   trimmed.caregiving.retain(care => care.to >= first)
   for edit care in trimmed.caregiving { care.from = max(care.from, first) }
+  trimmed.expected.retain(period => (period.to else first) >= first)
+  for edit period in trimmed.expected { period.from = max(period.from, first) }
 
   whole = estimate_pension(scheme, record)
   without = estimate_pension(scheme, trimmed)
@@ -245,6 +279,8 @@ test "the drawn cases reach each part of the calculation" {
     made.count(((s, e)) => 0 < e.working.qualifying_years < s.old_formula.best_years),
     made.count(((_, e)) => e.years.any(y => y.is_best and y.valued.value > y.valued.revalued)),
     made.count(((_, e)) => e.years.any(y => y.valued.standing == :too_old)),
+    made.count(((_, e)) => e.years.any(y => y.is_best and y.valued.expected > 0)),
+    made.count(((_, e)) => e.years.any(y => y.valued.value > y.valued.expected > 0)),
     made.count(
       ((_, e)) => e.years.any(y => y.valued.standing == :before_scheme and y.valued.gave_care)
     ),

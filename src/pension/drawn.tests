@@ -4,7 +4,7 @@ import random { Rng }
 import time { Year, YearMonth }
 import ./all_years { NewFormula }
 import ./best_years { OldFormula }
-import ./record { CareKind, Caregiving, Earnings, Record, Stay }
+import ./record { CareKind, Caregiving, Earnings, ExpectedEarnings, Record, Stay }
 import ./residence { ResidenceRules }
 import ./scheme { AgeFactor, Cohort, Scheme }
 import ./units { Ages, FourPlaces }
@@ -149,13 +149,39 @@ fn record(edit rng: Rng, born: YearMonth, tables: Valuation) -> Record {
   Record { born, retires, earnings, caregiving, residence }
 }
 
+// The periods don't overlap each other, and take the place of any earnings rows before retirement.
+fn add_expected(edit rng: Rng, edit life: Record, g: Int) {
+  var from = life.born.year + figure(edit rng, 0, 50)
+  for _ in 0..between(edit rng, 1, 8) {
+    to = from + figure(edit rng, 0, 12)
+    amount = multiple(edit rng, 14).units * g / 10_000
+    life.expected.push(ExpectedEarnings { from, to, amount })
+    from = to + between(edit rng, 1, 3)
+  }
+
+  if rng.below(2) == 0 { life.expected[life.expected.size - 1].to = none }
+  rng.shuffle(edit life.expected)
+  life.earnings = life.earnings.filter(
+    row => row.year >= life.retires.year
+      or not life.expected.any(period => covers(period, row.year))
+  )
+}
+
+pub fn covers(period: ExpectedEarnings, year: Int) -> Bool {
+  period.from <= year <= (period.to else 9999)
+}
+
 pub fn draw_case(edit rng: Rng) -> (Scheme, Record) {
   born = YearMonth { year: between(edit rng, 1880, 2060), month: between(edit rng, 1, 12) }
   var drawn = scheme(edit rng, born.year)
-  life = record(edit rng, born, drawn.valuation)
+  var life = record(edit rng, born, drawn.valuation)
   drawn.residence.minimum_year = minimum_year(edit rng, drawn.valuation)
   if rng.below(2) == 0 {
     drawn.valuation.first_year = born.year + figure(edit rng, -5, 60)
+  }
+
+  if rng.below(2) == 0 {
+    add_expected(edit rng, edit life, drawn.valuation.base_amounts[0].amount)
   }
 
   (drawn, life)

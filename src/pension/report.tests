@@ -309,6 +309,7 @@ test "the printed years add up to the printed totals, and each says how it count
     valued = line.valued
     row = (listing else "").lines().first_where(each => each.starts_with("{valued.year}  ")) else {
       expect line.resident_months == 0 and valued.earnings == 0 and not valued.gave_care
+      expect valued.expected == 0
       continue
     }
 
@@ -320,6 +321,7 @@ test "the printed years add up to the printed totals, and each says how it count
     for column, figure in figures { totals[column] += figure }
 
     expect row.contains("best year") == line.is_best
+    expect row.ends_with("expected earnings") == (valued.expected > 0)
     expect row.contains("too young to earn") == (valued.standing == :too_young)
     expect row.contains("too old to earn") == (valued.standing == :too_old)
     expect row.contains("retired, so earns nothing") == (valued.standing == :retired)

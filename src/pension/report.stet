@@ -1,6 +1,7 @@
 // Writes an estimate as plain text, with the figures to redo its formulas on a calculator.
 import time { Year }
 import unicode
+import ./comparison { Choice, Pension, last_break_even_age }
 import ./estimate { ComponentKind, Estimate, YearLine }
 import ./record { Record }
 import ./residence { ResidenceRules }
@@ -217,6 +218,42 @@ fn remarks(line: YearLine) -> Text {
 
   if valued.expected > 0 { notes.push("expected earnings") }
   notes.join(", ")
+}
+
+// A section to follow `explain`, after a blank line. `record` is the one that was compared.
+pub fn when_to_retire(record: Record, choices: [Choice]) -> Text {
+  var rows: List<List<Text>> = [
+    ["Retires", "Age", "Expected years", "Monthly", "Top-up", "Change", "Waiting pays at"],
+  ]
+  for choice in choices {
+    var row: List<Text> = ["{choice.retires}", years_and_months(choice.age_in_months)]
+    match choice.outcome {
+      :paid(pension) => row.append(pension_cells(pension, choice.retires == record.retires))
+
+      // The reason goes in the last column, where it doesn't push the figures apart.
+      :refused(problem) => row.append(["", "", "", "", "{problem}"])
+    }
+
+    rows.push(row)
+  }
+
+  "WHEN TO RETIRE\n" + unicode.format_table(rows, [:left, :left, :right, :right, :right, :right])
+}
+
+fn pension_cells(pension: Pension, is_on_record: Bool) -> List<Text> {
+  pays_at: Text = match pension.break_even_months {
+    some(age) => years_and_months(age)
+    none if is_on_record => "as on record"
+    none => "not by {last_break_even_age}"
+  }
+
+  [
+    "{pension.expected_years}",
+    kroner(pension.monthly),
+    kroner(pension.top_up),
+    kroner(pension.change),
+    pays_at,
+  ]
 }
 
 // Thousands are set apart by spaces, since a comma is the decimal mark in Norway.

@@ -1,8 +1,9 @@
 // The owner's worked cases. Each changes a little in the sample scheme or the sample record.
+import ./comparison { compare_dates }
 import ./estimate { ComponentKind, estimate_pension }
 import ./fixtures { early_record, month, sample_record, sample_scheme, working_record }
-import ./record { Caregiving, Record, Stay }
-import ./report { explain }
+import ./record { Caregiving, ExpectedEarnings, Record, Stay }
+import ./report { explain, when_to_retire }
 import ./scheme { Scheme }
 import ./valuation { BaseAmountRow }
 
@@ -89,10 +90,14 @@ test "a year that's mistyped into the future is pointed out" {
     == (16_350, "Check the record: a stay to 2994-12 ends after retirement.")
 }
 
+fn columns(line: Str) -> List<Text> {
+  line.split_text("  ").map(cell => "{cell.trim()}").filter(cell => not cell.is_empty())
+}
+
 // A year's cells from "Earned then" to "Value", and its remarks.
 fn cells(report: Str, year: Int) -> List<Text> {
   line = report.lines().first_where(each => each.starts_with("{year} ")) else return []
-  all = line.split_text("  ").map(cell => "{cell.trim()}").filter(cell => not cell.is_empty())
+  all = columns(line)
   all[2..6] + all[10..]
 }
 
@@ -123,4 +128,53 @@ test "care lifts expected earnings like any others" {
     == ["-", "600 000", "576 522", "600 000", "best year, care adds nothing, expected earnings"]
   expect cells(text, 2026)
     == ["-", "300 000", "576 522", "576 522", "lifted by care, expected earnings"]
+}
+
+// The cells of each line of the comparison, below its heading and its columns' names.
+fn compared(record: Record) -> List<List<Text>> {
+  text = when_to_retire(record, compare_dates(Scheme.from_json(sample_scheme), record))
+  text.lines()[2..].map(line => columns(line))
+}
+
+test "earlier and later dates are compared with the one on record" {
+  lines = compared(Record.from_json(working_record))
+  expect lines.size == 15
+  expect [0, 5, 8, 9, 14].map(at => lines[at].join(" | ")) == [
+    "2021-03 | 62 years | 0 | 14 998 | 0 | -12 321 | 80 years 4 months",
+    "2026-03 | 67 years | 3 | 21 709 | 0 | -5 610 | 82 years 10 months",
+    "2029-03 | 70 years | 6 | 26 919 | 0 | -400 | 87 years 1 month",
+    "2029-06 | 70 years 3 months | 6 | 27 319 | 0 | 0 | as on record",
+    "2034-03 | 75 years | 11 | 40 361 | 0 | 13 042 | 85 years",
+  ]
+}
+
+test "a date that's refused gives its reason, and the other lines stand" {
+  var record = Record.from_json(sample_record)
+  record.expected = [ExpectedEarnings { from: 2022, amount: 500_000 }]
+  expect estimate_pension(Scheme.from_json(sample_scheme), record).monthly == 16_260
+
+  lines = compared(record)
+  expect lines[..3].map(line => line[3]) == ["14 998", "16 044", "16 260"]
+  reason = "there is more than one row for 2022 in the record's earnings"
+  expect lines[3..].map(line => line.join(" | "))
+    == List.filled_by(12, i => "{2023 + i}-03 | {64 + i} years | {reason}")
+}
+
+test "waiting doesn't pay while the top-up absorbs it" {
+  lines = compared(Record {
+    born: month("1963-05"),
+    retires: month("2025-05"),
+    earnings: [],
+    expected: [ExpectedEarnings { from: 1985, amount: 384_000 }],
+    residence: [Stay { from: month("1963-05") }],
+  })
+
+  expect lines.size == 14
+  expect lines[0][6] == "as on record"
+  expect lines[..8].all(line => line[3] == "20 200")
+  expect lines[0][4] == "8 688" and lines[7][4] == "1 432"
+  expect lines[8][3] == "20 376"
+  expect lines[1..13].all(line => line[6] == "not by 100")
+  expect lines[13].join(" | ")
+    == "2038-05 | 75 years | 53 | 31 461 | 0 | 11 261 | 98 years 4 months"
 }

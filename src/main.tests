@@ -7,6 +7,7 @@ const scheme_text: Str = embed "../examples/scheme.json"
 const record_text: Str = embed "../examples/record.json"
 const working_text: Str = embed "../examples/still_working.json"
 const report_text: Str = embed "../examples/report.txt"
+const comparison_text: Str = embed "../examples/comparison.txt"
 
 fn with_tool(scene: fn()) {
   scenarios.run(
@@ -49,8 +50,50 @@ test "--json gives the expected earnings that each year used" with scenarios {
 test "a year with both recorded and expected earnings is refused" with scenarios {
   with_tool(() => {
     write_file("both", working_text.replace("153700}", `153700}, {"year": 2024, "amount": 0}`))
-    expect run_command("scheme both")
+    expect run_command("scheme both" + each("", " --compare", " --compare --json"))
       == refused("there is more than one row for 2024 in the record's earnings")
+  })
+}
+
+test "--compare ends the same report with the comparison" with scenarios {
+  with_tool(() => {
+    report = run_command("scheme working").stdout
+    expect run_command("scheme working --compare")
+      == CommandResult { stdout: "{report}\n{comparison_text}" }
+  })
+}
+
+// The lines that `--compare --json` prints for a record, without their white space.
+fn compared_as_json(record: Str) -> List<Text> {
+  result = run_command("--compare --json scheme {record}")
+  expect result.exit_code == 0 and result.stderr == ""
+  json.parse(result.stdout).root().items().map(line => json.encode(line.tree()))
+}
+
+test "--compare --json prints only the list of lines" with scenarios {
+  with_tool(() => {
+    lines = compared_as_json("record")
+    expect lines.size == 15
+    expect lines[2]
+      == `{"retires":"2022-06","age_in_months":759,"expected_years":0,`
+        + `"monthly":16260,"top_up":0,"change":0,"break_even_months":null}`
+    expect lines[3]
+      == `{"retires":"2023-03","age_in_months":768,"expected_years":0,`
+        + `"monthly":17169,"top_up":0,"change":909,"break_even_months":929}`
+  })
+}
+
+test "another date that's refused is a line of the comparison, and no error" with scenarios {
+  with_tool(() => {
+    write_file(
+      "overlap",
+      record_text.replace(`"born"`, `"expected": [{"from": 2022, "amount": 500000}], "born"`),
+    )
+
+    expect run_command("scheme overlap --compare").exit_code == 0
+    expect compared_as_json("overlap")[3]
+      == `{"retires":"2023-03","age_in_months":768,`
+        + `"refused":"there is more than one row for 2022 in the record's earnings"}`
   })
 }
 

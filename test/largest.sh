@@ -53,3 +53,25 @@ grep -qx '  "monthly": 125000000000,' estimate
 sed 's/"full_minimum"/"minimum_year": 0, &/' scheme.json > revalued.json
 "$PROGRAM" revalued.json record.json > report
 grep -qx 'Monthly pension: 1 000 000 000 000 000 000 kr' report
+
+# Every age is compared, with 10,000 expected periods and pensions of up to 10^18.
+sed "s/\"age_factors\": .*/\"age_factors\": [$(rows 150 '{"age": &, "factor": 10}')],/" \
+  revalued.json > every_age.json
+
+cat > working.json <<END
+{
+  "born": "0000-01",
+  "retires": "0040-01",
+  "earnings": [],
+  "expected": [$(rows 9999 '{"from": &, "to": &, "amount": 100000000000}')],
+  "residence": [{"from": "0000-01"}]
+}
+END
+
+"$PROGRAM" --compare --json every_age.json working.json > comparison
+test "$(grep -c '"monthly"' comparison)" = 151
+
+# The minimum grows evenly with residence, so retiring at 30 is caught up at 30 + 40.
+"$PROGRAM" --compare every_age.json working.json > report
+grep -q '^0030-01 .* 30  *200 000 000 000 000 000  .*  70 years$' report
+grep -q '^0150-01 .* 150  1 000 000 000 000 000 000  .*  not by 100$' report

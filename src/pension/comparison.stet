@@ -1,4 +1,5 @@
 // Answers "When should I retire?" by estimating the same record at other dates.
+import json
 import time { YearMonth }
 import ./estimate { estimate_pension }
 import ./problem { Problem }
@@ -73,15 +74,29 @@ fn outcome(scheme: Scheme, record: Record, own: Payments) -> Outcome {
 pub fn compare_dates(scheme: Scheme, record: Record) -> List<Choice> {
   estimate = estimate_pension(scheme, record)
   own = Payments { from: estimate.working.age_in_months, monthly: estimate.monthly }
-  var choices = List<Choice>()
+  var choices = List<Choice>(), dated = copy record
   for age_in_months in ages_to_compare(scheme, record) {
     retires = record.born.plus_months(age_in_months) else continue  // It's past 9999.
-    choices.push(Choice {
-      retires,
-      age_in_months,
-      outcome: outcome(scheme, Record { ..record, retires }, own),
-    })
+    dated.retires = retires
+    choices.push(Choice { retires, age_in_months, outcome: outcome(scheme, dated, own) })
   }
 
   choices
+}
+
+// A list with one flat object for each choice. A refusal is written in words.
+pub fn choices_json(choices: [Choice]) -> Text { json.encode(choices.map(choice_json)) }
+
+fn choice_json(choice: Choice) -> json.RawJson {
+  dated = json.object().put("retires", choice.retires).int("age_in_months", choice.age_in_months)
+  match choice.outcome {
+    :refused(problem) => dated.text("refused", "{problem}").finish_raw()
+    :paid(pension) => dated
+      .int("expected_years", pension.expected_years)
+      .int("monthly", pension.monthly)
+      .int("top_up", pension.top_up)
+      .int("change", pension.change)
+      .int("break_even_months", pension.break_even_months)
+      .finish_raw()
+  }
 }

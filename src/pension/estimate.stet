@@ -342,7 +342,8 @@ pub fn estimate_pension(scheme: Scheme, record: Record) -> Estimate {
   }
 }
 
-// Adding care, earnings or residence to a record never lowers the pension, or any year's value.
+// Adding care, earnings, expected earnings or residence to a record never lowers the pension, or
+// any year's value.
 pub proof fn more_never_lowers_the_pension(scheme: Scheme, less: Record, more: Record) {
   require more.includes(less)
   claim if estimate_pension(scheme, less) returns before {
@@ -353,6 +354,7 @@ pub proof fn more_never_lowers_the_pension(scheme: Scheme, less: Record, more: R
     }
   }
 
+  earnings_grow(scheme.valuation, less, more)
   estimate_grows(scheme, less, more)
 }
 
@@ -363,9 +365,26 @@ pub proof fn early_years_never_change_the_pension(scheme: Scheme, one: Record, o
   require every year: Year {
     if scheme.valuation.had_begun(year) {
       one.earned(year) == other.earned(year)
+        and one.expects(year) == other.expects(year)
         and one.cared(:child, year) == other.cared(:child, year)
         and one.cared(:adult, year) == other.cared(:adult, year)
     }
+  }
+
+  claim if estimate_pension(scheme, one) returns first {
+    if estimate_pension(scheme, other) returns second { first.monthly == second.monthly }
+  }
+
+  estimate_grows(scheme, one, other)
+  estimate_grows(scheme, other, one)
+}
+
+// Two records get the same pension if each year's earnings come to the same revalued amount, no
+// matter which years are recorded and which are expected.
+pub proof fn expected_earnings_pay_as_recorded(scheme: Scheme, one: Record, other: Record) {
+  require other == Record { ..one, earnings: other.earnings, expected: other.expected }
+  require every year: Year {
+    scheme.valuation.due_for_earnings(one, year) == scheme.valuation.due_for_earnings(other, year)
   }
 
   claim if estimate_pension(scheme, one) returns first {

@@ -45,6 +45,17 @@ proof fn total_grows(before: [YearLine], after: [YearLine], figure: fn(YearLine)
   if before.size > 0 and after.size > 0 { total_grows(before[1..], after[1..], figure) }
 }
 
+proof fn earnings_grow(valuation: Valuation, less: Record, more: Record) {
+  require more.born == less.born, more.retires == less.retires
+  claim every year: Year {
+    if more.earned(year) >= less.earned(year) and more.expects(year) >= less.expects(year) {
+      valuation.due_for_earnings(more, year) >= valuation.due_for_earnings(less, year)
+    }
+  } by {
+    part_grows(less.earned(year), more.earned(year), valuation.g(valuation.year), valuation.g(year))
+  }
+}
+
 proof fn value_grows(
   valuation: Valuation,
   less: Record,
@@ -55,15 +66,6 @@ proof fn value_grows(
   require valuation.includes_since_start(more, less), a.year == b.year
   require valuation.agrees_with(less, a), valuation.agrees_with(more, b)
   claim a.revalued <= b.revalued and a.care_credit <= b.care_credit
-
-  if valuation.had_begun(a.year) {
-    part_grows(
-      less.earned(a.year),
-      more.earned(a.year),
-      valuation.g(valuation.year),
-      valuation.g(a.year),
-    )
-  }
 }
 
 proof fn months_grow(rules: ResidenceRules, less: Record, more: Record, year: Int) {

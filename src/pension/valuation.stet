@@ -54,15 +54,15 @@ pub spec fn Valuation.counts(self, record: Record, year: Int) -> Bool {
     and @had_begun(year)
 }
 
-// As `Record.includes`, but earnings and care from before the scheme began may be anything.
+// As `Record.includes`, but earnings are compared once they're revalued, whether they're recorded
+// or expected. Earnings and care from before the scheme began may be anything.
 pub spec fn Valuation.includes_since_start(self, more: Record, less: Record) -> Bool {
   more.born == less.born
     and more.retires == less.retires
     and (every stay in less.residence { more.residence.has(stay) })
     and every year: Year {
       if @had_begun(year) {
-        more.earned(year) >= less.earned(year)
-          and more.expects(year) >= less.expects(year)
+        @due_for_earnings(more, year) >= @due_for_earnings(less, year)
           and (more.cared(:child, year) or not less.cared(:child, year))
           and (more.cared(:adult, year) or not less.cared(:adult, year))
       }

@@ -354,7 +354,6 @@ pub proof fn more_never_lowers_the_pension(scheme: Scheme, less: Record, more: R
     }
   }
 
-  earnings_grow(scheme.valuation, less, more)
   estimate_grows(scheme, less, more)
 }
 

@@ -45,29 +45,6 @@ proof fn total_grows(before: [YearLine], after: [YearLine], figure: fn(YearLine)
   if before.size > 0 and after.size > 0 { total_grows(before[1..], after[1..], figure) }
 }
 
-proof fn earnings_grow(valuation: Valuation, less: Record, more: Record) {
-  require more.born == less.born, more.retires == less.retires
-  claim every year: Year {
-    if more.earned(year) >= less.earned(year) and more.expects(year) >= less.expects(year) {
-      valuation.due_for_earnings(more, year) >= valuation.due_for_earnings(less, year)
-    }
-  } by {
-    part_grows(less.earned(year), more.earned(year), valuation.g(valuation.year), valuation.g(year))
-  }
-}
-
-proof fn value_grows(
-  valuation: Valuation,
-  less: Record,
-  more: Record,
-  a: ValuedYear,
-  b: ValuedYear,
-) {
-  require valuation.includes_since_start(more, less), a.year == b.year
-  require valuation.agrees_with(less, a), valuation.agrees_with(more, b)
-  claim a.revalued <= b.revalued and a.care_credit <= b.care_credit
-}
-
 proof fn months_grow(rules: ResidenceRules, less: Record, more: Record, year: Int) {
   require more.born == less.born, more.retires == less.retires
   require every stay in less.residence { more.residence.has(stay) }
@@ -88,9 +65,6 @@ proof fn years_grow(scheme: Scheme, less: Record, more: Record, before: Estimate
       }
     } by {
       months_grow(scheme.residence, less, more, line.valued.year)
-      if age < after.years.size {
-        value_grows(scheme.valuation, less, more, line.valued, after.years[age].valued)
-      }
     }
   }
 }

@@ -4,6 +4,10 @@
 
 - **Should "Earned then" be blank in a year of expected earnings?** The ticket calls it empty. Here
   it has a dash, like every other empty cell of that table.
+- **What should a later date do with a part-year's earnings?** The sample's 153 700 for 2022 is from
+  a year that ends in retirement in June. Later lines of the comparison count it as all of 2022, and
+  a period for the rest of that year is refused. So waiting looks a little worse than it is, unless
+  the caseworker replaces the row with a period.
 
 ## Rules that must always hold
 

@@ -6,6 +6,7 @@ small command that drives it.
     stet build
     tmp/main examples/scheme.json examples/record.json
     tmp/main examples/scheme.json examples/record.json --json
+    tmp/main examples/scheme.json examples/still_working.json --compare
 
 The report lists the components, then each formula with its figures, and then what each year adds.
 [examples/report.txt](examples/report.txt) has all of it.
@@ -21,6 +22,45 @@ The report lists the components, then each formula with its figures, and then wh
 with 1 if it refuses the scheme or the record, 2 for a wrong argument or a file that it can't read,
 and 3 if output was lost.
 
+## When should I retire?
+
+[The second example](examples/still_working.json) is the same person, who now retires in 2029-06,
+and expects 600 000 a year from 2023 to 2025 and 300 000 from 2026 on. `--compare` ends the report
+with this:
+
+    WHEN TO RETIRE
+    Retires  Age                Expected years  Monthly  Top-up   Change  Waiting pays at
+    2021-03  62 years                        0   14 998       0  -12 321  80 years 4 months
+    2022-03  63 years                        0   16 044       0  -11 275  80 years 7 months
+    2023-03  64 years                        0   17 169       0  -10 150  80 years 10 months
+    2024-03  65 years                        1   18 566       0   -8 753  81 years 5 months
+    2025-03  66 years                        2   20 011       0   -7 308  81 years 11 months
+    2026-03  67 years                        3   21 709       0   -5 610  82 years 10 months
+    2027-03  68 years                        4   23 182       0   -4 137  82 years 11 months
+    2028-03  69 years                        5   24 915       0   -2 404  83 years 3 months
+    2029-03  70 years                        6   26 919       0     -400  87 years 1 month
+    2029-06  70 years 3 months               6   27 319       0        0  as on record
+    2030-03  71 years                        7   28 976       0    1 657  83 years 5 months
+    2031-03  72 years                        8   31 320       0    4 001  84 years
+    2032-03  73 years                        9   33 964       0    6 645  84 years 4 months
+    2033-03  74 years                       10   37 158       0    9 839  84 years 5 months
+    2034-03  75 years                       11   40 361       0   13 042  85 years
+
+There's a line for the record's own date, and for the month of turning each age in `age_factors`, up
+to the year 9999. Dates that have passed are listed too. `--compare --json` prints only the list of
+lines, each with `retires`, `age_in_months` and these:
+
+- **Expected years** (`expected_years`) is how many years use expected earnings above 0.
+- **Monthly** (`monthly`) is the pension, and **Top-up** (`top_up`) is the top-up in it.
+- **Change** (`change`) is this pension less the one at the record's date.
+- **Waiting pays at** (`break_even_months`) takes this date and the record's. Each pays from its own
+  month on, with no interest. It's the lowest age, from the later date on, at which the later has
+  paid at least as much in all, counting the months before that age. If there's none up to 100 years
+  0 months, it's `not by 100`. That and `as on record` are `null` in JSON.
+
+If the record's own date is refused, so is the comparison. If another date would be, its line gives
+the reason (`refused`) in place of the figures, and the exit code is still 0.
+
 ## How the pension is calculated
 
 G is the base amount (grunnbeløpet). Names such as `floor` are fields of
@@ -28,10 +68,11 @@ G is the base amount (grunnbeløpet). Names such as `floor` are fields of
 up, before the next step uses it. So the report's components and formulas can be redone on a
 calculator as they're printed. Redoing a year's line also takes the scheme's G, rates and limits.
 
-1. **A year's value** is its earnings × G in the valuation `year` ÷ G in that year, or its care
-   credit (`level` G) if that's higher. A year counts if it's within `earning_ages`, before the
-   year of retirement, and not before the scheme's `first_year`, if it has one. Any other year is
-   listed with no value, and needs no G or care credit. `first_year` doesn't limit residence.
+1. **A year's value** is its earnings × G in the valuation `year` ÷ G in that year, or its expected
+   earnings as they're given, or its care credit (`level` G) if that's higher. A year counts if it's
+   within `earning_ages`, before the year of retirement, and not before the scheme's `first_year`,
+   if it has one. Any other year is listed with no value, and needs no G or care credit.
+   `first_year` doesn't limit residence.
 2. **Best years.** Of the years above `floor` G, the `best_years` highest are used. Each accrues
    `rate` of its value from `floor` to `bend` G, and `upper_rate` from there to `ceiling` G. Their
    average is a year's pension, cut in proportion if fewer than `full_years` are above the floor.
@@ -51,19 +92,25 @@ valuation `year`, whichever year that is.
 
 [The record](examples/record.json) gives the months of birth and retirement, one earnings total for
 each year in that year's whole kroner, years of care for a `child` or an `adult`, and months of
-residence. A period includes both ends, and a stay with no `to` goes on. For an estimate with future
-earnings, add forecasts of G to `base_amounts`.
+residence. A period includes both ends, and a stay with no `to` goes on.
+
+A record may have `expected` earnings, such as `[{"from": 2023, "to": 2025, "amount": 600000}]`.
+The amount is a year's earnings in kroner of the valuation year, so it needs no G. A period with no
+`to` goes on, but it only applies in years that count, so it stops at retirement. A counted year
+with two periods, or with a period and an earnings row (even of 0), is refused. The report marks
+each year that uses more than 0 with `expected earnings`. In JSON, a year's `valued.expected` is the
+amount used, or 0.
 
 A record that goes past the calendar year of retirement may be true, so it gets its estimate. In
 case a year is mistyped, the top of the report says "Check the record", with the latest such year of
-earnings above 0, year of care, start of a stay, or end of a stay. The JSON has no such warning.
-**A mistyped year up to retirement can't be noticed.**
+earnings above 0, year of care, start of a stay, or end of a stay. Expected earnings bring no such
+warning, and the JSON has none. **A mistyped year up to retirement can't be noticed.**
 
 ## As a library
 
 The library is the folder src/pension, and it touches no files. Another project uses it by copying
-that folder into its own src. The folder's tests read examples/scheme.json and examples/record.json,
-so copy those too, or leave out the .tests files.
+that folder into its own src. The folder's tests read the .json files in examples, so copy those
+too, or leave out the .tests files.
 
 Build a `Scheme` and a `Record` as plain values, or read them from JSON. This goes in a file in src:
 
@@ -82,20 +129,25 @@ pub fn describe(scheme_json: [u8], record_json: [u8]) -> Text {
 `estimate_pension` fails with a `Problem` if a row that it needs is missing or repeated, or if an
 entry is from before the birth. `report.explain(scheme, record, estimate)` writes the report.
 
+`comparison.compare_dates(scheme, record)` gives a `Choice` for each date, whose `outcome` is
+`:paid(pension)` or `:refused(problem)`. `report.when_to_retire(record, choices)` writes them as
+text, and `comparison.choices_json(choices)` as JSON.
+
 ## What's proved, and what's tested
 
 Proved of `estimate_pension`, for every `Scheme` and `Record`:
 
 - It never overflows or crashes.
 - It refuses exactly when a row of the tables that it needs is missing or repeated, a year has two
-  earnings rows, or an entry is from before the birth. The `Problem` that it names is a real one.
-  Every other record gets an estimate.
+  earnings rows, a counted year has an expected period beside another or a row, or an entry is from
+  before the birth. The `Problem` that it names is a real one. Every other record gets an estimate.
 
 And of every estimate that it gives:
 
 - Every year from the birth to the retirement, and on to the last earnings or care, is listed once.
-  Its earnings and care are the record's, and its revalued earnings and care credit are what the
-  tables make them. Its value is the higher of those two, or 0 if it doesn't count.
+  Its earnings and care are the record's, and so are its expected earnings if it counts. Its
+  revalued earnings and care credit are what the tables make them. Its value is the higher of those
+  two, or 0 if it doesn't count.
 - No year that's left out of the best years is worth more than one of them. There are as many best
   years as the scheme takes, or as are above its floor if that's fewer, and no other year is paid by
   that formula.
@@ -107,14 +159,28 @@ And of every estimate that it gives:
   however many stays cover it.
 - The years' contributions add up to the components Best years and All years, and each is less than
   a krone from its exact share.
-- Adding care or a stay to a record, or earning more in any year, never lowers the monthly pension
-  or any year's value. That compares two records that both get an estimate: a new year that the
-  tables don't cover is refused.
-- Earnings and care from before `first_year` never change the monthly pension, and need no row of
-  the tables. That too compares two records that both get an estimate.
+- Adding care or a stay to a record, or earning or expecting more in any year, never lowers the
+  monthly pension or any year's value.
+- Expected earnings give the same monthly pension as recorded earnings of the same revalued amount.
+- Earnings, expected earnings and care from before `first_year` never change the monthly pension,
+  and need no row of the tables.
 
-The proofs start from a `Scheme` and a `Record`, and stop at the `Estimate`. They show that the
-calculation follows this page, and not that this page or the tables follow the law.
+Those last three compare two records that both get an estimate. A new year that the tables don't
+cover is refused, and so is one that's given twice.
+
+Proved of `compare_dates`:
+
+- It never overflows or crashes. It refuses exactly when the record's own estimate is refused, and
+  for the same reason.
+- Each line gives just the pension, top-up and expected years, or the refusal, that the record would
+  get with that date.
+- The dates are the record's own and each birthday in `age_factors` up to 9999, each once, earliest
+  first, and with the right age.
+- Change and Waiting pays at are as described above.
+
+The proofs start from a `Scheme` and a `Record`, and stop at the `Estimate` or the list of choices.
+They show that the calculation follows this page, and not that this page or the tables follow the
+law.
 
 Checked at run time, whenever a scheme or a record is read or built: that each figure is within its
 limits, and that no range is backward.
@@ -125,6 +191,7 @@ Only tested:
 - The report, including its "Check the record" lines. Two reports are compared whole. For generated
   schemes and lives, the printed figures are read back, added up and redone as on a calculator, and
   residence is counted again from the record by the rule that's printed.
+- How the comparison is printed, as text and as JSON.
 - That the list of years goes no further than it has to, and that a year which is both too old and
   after retirement is called retired.
 - Which years get the kroner that are left over from sharing out a component, and that the order of

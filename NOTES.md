@@ -2,12 +2,10 @@
 
 ## Open questions about the spec
 
-- **Should "Earned then" be blank in a year of expected earnings?** The ticket calls it empty. Here
-  it has a dash, like every other empty cell of that table.
-- **What should a later date do with a part-year's earnings?** The sample's 153 700 for 2022 is from
-  a year that ends in retirement in June. Later lines of the comparison count it as all of 2022, and
-  a period for the rest of that year is refused. So waiting looks a little worse than it is, unless
-  the caseworker replaces the row with a period.
+- **May rounding take a pension below the minimum?** The ticket asks for the nearest multiple of
+  `round_to`, but SPEC.md and rule 4 say that a pension is never below the minimum. Here the minimum
+  wins: if the nearest multiple is below it, the next one up is paid. So with 1 000, a minimum
+  pension of 20 200 is paid as 21 000, and not as 20 000.
 
 ## Rules that must always hold
 
@@ -17,7 +15,7 @@
    expecting more, or living here longer.
 3. The listed components add up to my monthly pension, to the krone.
 4. My pension is never below the minimum that my residence has earned, in the same year's kroner as
-   the rest of my estimate.
+   the rest of my estimate. That holds after rounding too.
 5. What my years are shown to contribute adds up to what each formula pays me.
 6. A month of residence counts once, however many records mention it.
 7. If the tables lack a figure that my pension needs, or they or my record give one twice, I'm told.
@@ -30,6 +28,9 @@
     field.
 12. Each line of the comparison gives just the pension, or the refusal, that I'd get with that date
     on my record.
+13. With `round_to`, my monthly pension is a multiple of it.
+14. A scheme without `round_to` gives every amount, report and refusal that it gave before there was
+    such a field.
 
 ## Other rules
 
@@ -51,6 +52,9 @@
   such a year too.
 - The report's Minimum line starts from the revalued sum. The next line shows how it was revalued,
   if `minimum_year` isn't the valuation year.
+- The report has a Rounding line just when the scheme has `round_to`, even for 0. Its reason is like
+  `16 260 to the nearest 100`, or where rule 4 decides, like
+  `20 200 up to the next 1 000, since the nearest is below the minimum`.
 - A "Check the record" line comes straight under "Amounts are in kroner of…". There's at most one
   each for earnings, care, a stay's start and a stay's end, in that order, and one stay can bring
   both of the last two. They go by the record's own date, with `--compare` too.
@@ -65,9 +69,9 @@
 - A year's contribution is its share of a component after the blend and before the age adjustment.
   Kroner that are left over go to the years with the largest remainders.
 - An unknown or repeated name in a scheme or a record is refused. Only `caregiving`, `expected`,
-  `minimum_year`, `first_year`, and the `to` of a stay, an expected period or a care credit, may be
-  left out. A `null` for `minimum_year`, `first_year`, or the `to` of a stay or an expected period,
-  is the same as leaving it out.
+  `minimum_year`, `first_year`, `round_to`, and the `to` of a stay, an expected period or a care
+  credit, may be left out. A `null` for `minimum_year`, `first_year`, `round_to`, or the `to` of a
+  stay or an expected period, is the same as leaving it out.
 - So that nothing overflows, earnings and the minimum are at most 100 billion kroner before they're
   revalued, G is at most 10 million, multiples of G are at most 100, divisors are 1 to 100, age
   factors are at most 10, and ages and counts of years are at most 150. Decimals have at most four

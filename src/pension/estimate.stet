@@ -13,15 +13,16 @@ import ./scheme { Factor, Scheme }
 import ./units { Accrual, BaseAmount, Kroner, Rate, divide, in_kroner, nearest, scaled, times }
 import ./valuation { Valuation, ValuedYear }
 
-pub type ComponentKind = basic_pension | best_years | all_years | age_adjustment | top_up
+pub type ComponentKind = basic_pension | best_years | all_years | age_adjustment | top_up | rounding
 
-// Kroner a month. Only the age adjustment can be negative.
+// Kroner a month. Only the age adjustment and the rounding can be negative.
 pub data Components {
   basic_pension: Kroner,
   best_years: Kroner,
   all_years: Kroner,
   age_adjustment: Int,
   top_up: Kroner,
+  rounding: Int = 0,
 }
 
 pub fn Components.amount_of(self, kind: ComponentKind) -> Int {
@@ -31,6 +32,7 @@ pub fn Components.amount_of(self, kind: ComponentKind) -> Int {
     :all_years => @all_years
     :age_adjustment => @age_adjustment
     :top_up => @top_up
+    :rounding => @rounding
   }
 }
 
@@ -288,10 +290,11 @@ pub fn estimate_pension(scheme: Scheme, record: Record) -> Estimate {
   all_part = times(all.monthly, cohort.new_share)
   blended = basic_part + best_part + all_part
 
-  // The top-up comes last, so that retiring early can't take a pension below the minimum.
+  // The top-up follows the age factor, so retiring early can't take a pension below the minimum.
   adjusted = times(blended, age_factor)
   minimum = scheme.residence.minimum(resident_months, full_minimum)
-  monthly = max(adjusted, minimum)
+  unrounded = max(adjusted, minimum)
+  monthly = scheme.round_pension(unrounded, minimum)
 
   from_best = share_out(best_part, best.accruals)
   from_all = share_out(all_part, all.accruals)
@@ -319,7 +322,8 @@ pub fn estimate_pension(scheme: Scheme, record: Record) -> Estimate {
       best_years: best_part,
       all_years: all_part,
       age_adjustment: adjusted - blended,
-      top_up: monthly - adjusted,
+      top_up: unrounded - adjusted,
+      rounding: monthly - unrounded,
     },
     working: Working {
       base_amount,

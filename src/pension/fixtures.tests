@@ -83,6 +83,11 @@ pub const sample_scheme: [u8] = embed "../../examples/scheme.json"
 pub const sample_record: [u8] = embed "../../examples/record.json"
 pub const working_record: [u8] = embed "../../examples/still_working.json"
 
+// The sample scheme, with this JSON as its `round_to`.
+pub fn sample_rounding_to(step: Str) -> List<u8> {
+  sample_scheme.replace(`"name"`, "\"round_to\": {step}, \"name\"")
+}
+
 // Earnings, care and residence on both sides of the sample scheme's first year.
 pub const early_record: Str = """
   \{

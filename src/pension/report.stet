@@ -5,14 +5,14 @@ import ./comparison { Choice, Pension, last_break_even_age }
 import ./estimate { ComponentKind, Estimate, YearLine }
 import ./record { Record }
 import ./residence { ResidenceRules }
-import ./scheme { Scheme }
-import ./units { BaseAmount, FourPlaces, Kroner, Rate, in_kroner }
+import ./scheme { RoundingStep, Scheme }
+import ./units { BaseAmount, FourPlaces, Kroner, Rate, in_kroner, nearest_multiple }
 
 // `scheme` and `record` are the ones that the estimate was made from.
 pub fn explain(scheme: Scheme, record: Record, estimate: Estimate) -> Text {
   [
     heading(scheme, estimate) + late_entries(record),
-    components(estimate),
+    components(scheme, estimate),
     formulas(scheme, estimate),
     years(estimate),
   ].join("\n")
@@ -64,19 +64,22 @@ table title(kind: ComponentKind) -> Str {
   :all_years      => "All years"
   :age_adjustment => "Retirement age"
   :top_up         => "Guaranteed top-up"
+  :rounding       => "Rounding"
 }
 
-fn components(estimate: Estimate) -> Text {
+fn components(scheme: Scheme, estimate: Estimate) -> Text {
   var rows = List<List<Text>>()
   for kind in ComponentKind.all {
-    rows.push([title(kind), kroner(estimate.components.amount_of(kind)), reason(estimate, kind)])
+    why = reason(scheme, estimate, kind) else continue
+    rows.push([title(kind), kroner(estimate.components.amount_of(kind)), why])
   }
 
   rows.push(["Monthly pension", kroner(estimate.monthly)])
   "COMPONENTS\n" + unicode.format_table(rows, [:left, :right])
 }
 
-fn reason(estimate: Estimate, kind: ComponentKind) -> Text {
+// Returns none if the scheme has no such component.
+fn reason(scheme: Scheme, estimate: Estimate, kind: ComponentKind) -> Text? {
   working = estimate.working
   old_share = percent(1 - working.new_share)
   match kind {
@@ -87,6 +90,16 @@ fn reason(estimate: Estimate, kind: ComponentKind) -> Text {
     :age_adjustment => "{kroner(working.blended)} × {number(working.age_factor)}"
       + " = {kroner(working.adjusted)}, at {years_and_months(working.age_in_months)}"
     :top_up => "the minimum is {kroner(working.minimum)}"
+    :rounding => rounding_reason(estimate, try scheme.round_to)
+  }
+}
+
+fn rounding_reason(estimate: Estimate, step: RoundingStep) -> Text {
+  unrounded = estimate.monthly - estimate.components.rounding
+  if nearest_multiple(unrounded, step) < estimate.working.minimum {
+    "{kroner(unrounded)} up to the next {kroner(step)}, since the nearest is below the minimum"
+  } else {
+    "{kroner(unrounded)} to the nearest {kroner(step)}"
   }
 }
 

@@ -82,6 +82,11 @@ test "the basic pension shows the whole kroner that it starts from" {
   expect text.contains("6 085  115 304 (0.9 G) × 304/480 months of residence ÷ 12\n")
 }
 
+test "a pension that the minimum keeps from being rounded down says so" {
+  text = report(Scheme { ..round_scheme(), round_to: 300 }, person([]))
+  expect text.contains(" 200  16 000 up to the next 300, since the nearest is below the minimum\n")
+}
+
 test "each kind of entry after retirement gets one line, for its latest" {
   record = Record {
     ..person([(2026, 5), (2031, 1), (2040, 0), (2028, 5)]),

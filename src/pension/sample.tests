@@ -1,7 +1,9 @@
 // The owner's worked cases. Each changes a little in the sample scheme or the sample record.
 import ./comparison { compare_dates }
 import ./estimate { ComponentKind, estimate_pension }
-import ./fixtures { early_record, month, sample_record, sample_scheme, working_record }
+import ./fixtures {
+  early_record, month, sample_record, sample_rounding_to, sample_scheme, working_record,
+}
 import ./record { Caregiving, ExpectedEarnings, Record, Stay }
 import ./report { explain, when_to_retire }
 import ./scheme { Scheme }
@@ -21,7 +23,7 @@ test "an earlier valuation year brings no top-up that isn't due" {
   var scheme = Scheme.from_json(sample_scheme)
   scheme.valuation.year = 2022
   record = Record.from_json(sample_record)
-  expect amounts(scheme, record) == [2_729, 4_756, 9_102, -2_654, 0, 13_933]
+  expect amounts(scheme, record) == [2_729, 4_756, 9_102, -2_654, 0, 0, 13_933]
   expect report_of(scheme, record).contains(
     "\nMinimum        12 911  17 310 × 358/480 months of residence, rounded up\n"
       + "The full minimum is 20 200 in kroner of 2025: 20 200 × 109 784 ÷ 128 116 = 17 310.\n"
@@ -33,7 +35,7 @@ test "a minimum with no year is in kroner of the valuation year" {
   scheme.valuation.year = 2022
   scheme.residence.minimum_year = none
   record = Record.from_json(sample_record)
-  expect amounts(scheme, record) == [2_729, 4_756, 9_102, -2_654, 1_133, 15_066]
+  expect amounts(scheme, record) == [2_729, 4_756, 9_102, -2_654, 1_133, 0, 15_066]
   expect not report_of(scheme, record).contains("The full minimum")
 }
 
@@ -48,13 +50,13 @@ test "a later valuation year raises the minimum" {
     residence: [Stay { from: month("1959-03") }],
   }
 
-  expect amounts(scheme, record) == [4_467, 0, 0, 0, 16_661, 21_128]
+  expect amounts(scheme, record) == [4_467, 0, 0, 0, 16_661, 0, 21_128]
 }
 
 test "years before the scheme began are listed, and count only as residence" {
   scheme = Scheme.from_json(sample_scheme)
   record = Record.from_json(early_record)
-  expect amounts(scheme, record) == [2_669, 673, 0, 0, 1_708, 5_050]
+  expect amounts(scheme, record) == [2_669, 673, 0, 0, 1_708, 0, 5_050]
 
   best = estimate_pension(scheme, record).years.filter(line => line.is_best)
   expect best.map(line => line.valued.year) == [1967, 1968]
@@ -104,7 +106,7 @@ fn cells(report: Str, year: Int) -> List<Text> {
 test "someone who is still working is paid for what they expect to earn" {
   scheme = Scheme.from_json(sample_scheme)
   record = Record.from_json(working_record)
-  expect amounts(scheme, record) == [3_568, 6_942, 12_303, 4_506, 0, 27_319]
+  expect amounts(scheme, record) == [3_568, 6_942, 12_303, 4_506, 0, 0, 27_319]
 
   text = report_of(scheme, record)
   expect not text.contains("Check the record")
@@ -177,4 +179,42 @@ test "waiting doesn't pay while the top-up absorbs it" {
   expect lines[1..13].all(line => line[6] == "not by 100")
   expect lines[13].join(" | ")
     == "2038-05 | 75 years | 53 | 31 461 | 0 | 11 261 | 98 years 4 months"
+}
+
+fn rounding_to(step: Str) -> Scheme { Scheme.from_json(sample_rounding_to(step)) }
+
+// The cells of the report's lines from the top-up to the end of the components.
+fn last_components(scheme: Scheme, record: Record) -> List<Text> {
+  text = report_of(scheme, record)
+  (top, _) = text.cut_text("\n\nFORMULAS")
+  top.lines()[9..].map(line => columns(line).join(" | "))
+}
+
+test "a rounded pension has the difference as a sixth component" {
+  scheme = rounding_to("100")
+  record = Record.from_json(sample_record)
+  expect amounts(scheme, record) == [3_185, 5_550, 10_622, -3_097, 0, 40, 16_300]
+  expect report_of(scheme, record).starts_with("Monthly pension: 16 300 kr\n")
+}
+
+test "the report lists the rounding after the top-up, even if it's 0" {
+  (step, rounding, monthly) = each(
+    ("100", "40 | 16 260 to the nearest 100", "16 300"),
+    ("1000", "-260 | 16 260 to the nearest 1 000", "16 000"),
+    ("40", "20 | 16 260 to the nearest 40", "16 280"),
+    ("10", "0 | 16 260 to the nearest 10", "16 260"),
+    ("1", "0 | 16 260 to the nearest 1", "16 260"),
+  )
+
+  expect last_components(rounding_to(step), Record.from_json(sample_record)) == [
+    "Guaranteed top-up | 0 | the minimum is 15 066",
+    "Rounding | {rounding}",
+    "Monthly pension | {monthly}",
+  ]
+}
+
+test "a pension of 0 stays 0 when it's rounded" {
+  record = Record { born: month("1963-05"), retires: month("2025-05"), earnings: [], residence: [] }
+  expect amounts(rounding_to("100"), record) == [0, 0, 0, 0, 0, 0, 0]
+  expect last_components(rounding_to("100"), record)[1] == "Rounding | 0 | 0 to the nearest 100"
 }

@@ -6,11 +6,12 @@ import ./best_years { OldFormula }
 import ./problem { Problem, required_row }
 import ./record { Record }
 import ./residence { ResidenceRules, ordinal }
-import ./units { Age, FourPlaces, Kroner, Rate, divide, nearest }
+import ./units { Age, FourPlaces, Kroner, Rate, divide, nearest, nearest_multiple }
 import ./valuation { Valuation }
 
 pub data Scheme {
   name: Text,
+  round_to: RoundingStep? = none,
   valuation: Valuation,
   old_formula: OldFormula,
   new_formula: NewFormula,
@@ -18,6 +19,9 @@ pub data Scheme {
   age_factors: List<AgeFactor>,
   residence: ResidenceRules,
 }
+
+// Pensions are paid in multiples of this many kroner.
+pub type RoundingStep = Int where 1 <= it <= 1_000
 
 pub Scheme is Json
 
@@ -121,4 +125,10 @@ pub fn Scheme.revalued_minimum(self) -> Kroner {
   claim if succeeds and @residence.minimum_year is some(year) { @valuation.g_rows(year) == 1 }
 
   @valuation.revalue(@residence.full_minimum, @minimum_year())
+}
+
+// Rounds a pension to the nearest multiple of `round_to` that isn't below the person's minimum.
+pub fn Scheme.round_pension(self, amount: Kroner, minimum: Kroner) -> Kroner {
+  step = @round_to else return amount
+  max(nearest_multiple(amount, step), minimum.round_up(step))
 }

@@ -72,3 +72,10 @@ pub fn divide(amount: Int, divisor: Int) -> Int {
 expect divide(14, 10) == 1
 expect divide(15, 10) == 2
 expect divide(Int.max_value(), 1) == Int.max_value()
+
+// A half goes up.
+pub fn nearest_multiple(amount: Kroner, step: Int) -> Kroner {
+  require step >= 1
+
+  divide(amount, step) * step
+}

@@ -1,7 +1,7 @@
 // These tests run the real command on a simulated machine.
 import server/scenarios { CommandResult, run_command, start_command, write_file }
 import ./pension/estimate { Estimate }
-import ./pension/fixtures { early_record }
+import ./pension/fixtures { early_record, sample_rounding_to }
 
 const scheme_text: Str = embed "../examples/scheme.json"
 const record_text: Str = embed "../examples/record.json"
@@ -134,6 +134,42 @@ test "years that the tables lack are refused unless they're before first_year" w
       == refused("there is no row for child care in 1965 in the scheme's care_credits")
     expect run_command("sooner early")
       == refused("there is no row for 1966 in the scheme's base_amounts")
+  })
+}
+
+test "--json gives the rounding, and the same years and working" with scenarios {
+  with_tool(() => {
+    write_file("thousands", sample_rounding_to("1000"))
+    exact = run_command("--json scheme record").stdout
+    rounded = exact
+      .replace(`"monthly": 16260`, `"monthly": 16000`)
+      .replace(`"rounding": 0`, `"rounding": -260`)
+
+    expect json.parse(exact).at("components").at("rounding").int() == 0
+    expect run_command("--json thousands record") == CommandResult { stdout: rounded }
+  })
+}
+
+test "a round_to of null is the same as none" with scenarios {
+  with_tool(() => {
+    write_file("null", sample_rounding_to("null"))
+    expect run_command("null record") == CommandResult { stdout: report_text }
+    expect run_command("--json null record") == run_command("--json scheme record")
+  })
+}
+
+test "a round_to that isn't a whole number from 1 to 1,000 is refused" with scenarios {
+  (step, reason) = each(
+    ("0", "must be 1 to 1000"),
+    ("-10", "must be 1 to 1000"),
+    ("1001", "must be 1 to 1000"),
+    ("2.5", "must be a whole number"),
+    (`"100"`, "must be a whole number"),
+  )
+
+  with_tool(() => {
+    write_file("bad", sample_rounding_to(step))
+    expect run_command("bad record") == refused("in the scheme: \"round_to\": {reason}")
   })
 }
 

@@ -54,6 +54,11 @@ sed 's/"full_minimum"/"minimum_year": 0, &/' scheme.json > revalued.json
 "$PROGRAM" revalued.json record.json > report
 grep -qx 'Monthly pension: 1 000 000 000 000 000 000 kr' report
 
+# That minimum is a krone above a multiple of 999, so rounding adds 998.
+sed 's/"name"/"round_to": 999, &/' revalued.json > rounded.json
+"$PROGRAM" rounded.json record.json > report
+grep -qx 'Monthly pension: 1 000 000 000 000 000 998 kr' report
+
 # Every age is compared, with 10,000 expected periods and pensions of up to 10^18.
 sed "s/\"age_factors\": .*/\"age_factors\": [$(rows 150 '{"age": &, "factor": 10}')],/" \
   revalued.json > every_age.json

@@ -133,8 +133,8 @@ test "care lifts expected earnings like any others" {
 }
 
 // The cells of each line of the comparison, below its heading and its columns' names.
-fn compared(record: Record) -> List<List<Text>> {
-  text = when_to_retire(record, compare_dates(Scheme.from_json(sample_scheme), record))
+fn compared(record: Record, scheme_json: [u8] = sample_scheme) -> List<List<Text>> {
+  text = when_to_retire(record, compare_dates(Scheme.from_json(scheme_json), record))
   text.lines()[2..].map(line => columns(line))
 }
 
@@ -217,4 +217,17 @@ test "a pension of 0 stays 0 when it's rounded" {
   record = Record { born: month("1963-05"), retires: month("2025-05"), earnings: [], residence: [] }
   expect amounts(rounding_to("100"), record) == [0, 0, 0, 0, 0, 0, 0]
   expect last_components(rounding_to("100"), record)[1] == "Rounding | 0 | 0 to the nearest 100"
+}
+
+test "the comparison goes by the rounded pensions" {
+  record = Record.from_json(working_record)
+  expect amounts(rounding_to("100"), record) == [3_568, 6_942, 12_303, 4_506, 0, -19, 27_300]
+
+  lines = compared(record, sample_rounding_to("100"))
+  expect lines.size == 15
+  expect [3, 9, 14].map(at => lines[at].join(" | ")) == [
+    "2024-03 | 65 years | 1 | 18 600 | 0 | -8 700 | 81 years 6 months",
+    "2029-06 | 70 years 3 months | 6 | 27 300 | 0 | 0 | as on record",
+    "2034-03 | 75 years | 11 | 40 400 | 0 | 13 100 | 84 years 11 months",
+  ]
 }

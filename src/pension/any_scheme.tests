@@ -82,6 +82,14 @@ fn model_age_factor(scheme: Scheme, age_in_months: Int) -> FourPlaces {
   FourPlaces.units(nearest(12 * rows[0].factor.units + step * (age_in_months % 12), 12))
 }
 
+// Takes the nearest of the multiples on either side that meet the minimum, or the higher in a tie.
+fn model_rounding(scheme: Scheme, amount: Int, minimum: Int) -> Int {
+  step = scheme.round_to else return 0
+  below = amount - amount % step
+  allowed = [below, below + step].filter(paid => paid >= minimum)
+  allowed.sorted_by(paid => ((paid - amount).abs(), -paid))[0] - amount
+}
+
 fn model(scheme: Scheme, record: Record) -> Estimate {
   g = g_in(scheme, scheme.valuation.year)
   born = record.born.year
@@ -130,17 +138,19 @@ fn model(scheme: Scheme, record: Record) -> Estimate {
   age_factor = model_age_factor(scheme, age_in_months)
   adjusted = scaled(blended, age_factor)
   top_up = max(minimum - adjusted, 0)
+  rounding = model_rounding(scheme, adjusted + top_up, minimum)
 
   from_best = model_shares(best_years, old_accruals)
   from_all = model_shares(all_years, new_accruals)
   Estimate {
-    monthly: adjusted + top_up,
+    monthly: adjusted + top_up + rounding,
     components: Components {
       basic_pension,
       best_years,
       all_years,
       age_adjustment: adjusted - blended,
       top_up,
+      rounding,
     },
     working: Working {
       base_amount: g,
@@ -258,6 +268,21 @@ test "years before the scheme began need no rows, and change no amount" (seed: I
   expect whole.working.resident_months == model_residence(scheme, record).size
 }
 
+test "a rounded pension is a multiple that meets the minimum, and nothing else changes" (
+  seed: Int,
+) {
+  var rng = random.new(seed)
+  (scheme, record) = draw_case(edit rng)
+  step = between(edit rng, 1, 1_000)
+  exact = estimate_pension(Scheme { ..scheme, round_to: none }, record)
+  rounded = estimate_pension(Scheme { ..scheme, round_to: step }, record)
+  expect rounded.monthly % step == 0
+  expect rounded.monthly >= exact.working.minimum
+
+  components = Components { ..exact.components, rounding: rounded.monthly - exact.monthly }
+  expect rounded == Estimate { ..exact, monthly: rounded.monthly, components }
+}
+
 // Otherwise the tests above could pass on lives that earn next to nothing.
 test "the drawn cases reach each part of the calculation" {
   cases = List.filled_by(100, seed => {
@@ -270,6 +295,9 @@ test "the drawn cases reach each part of the calculation" {
     made.count(((s, _)) => s.valuation.year < 2025),
     made.count(((s, _)) => s.valuation.year > 2025),
     made.count(((_, e)) => e.components.top_up > 0),
+    made.count(((_, e)) => e.components.rounding < 0),
+    made.count(((s, e)) => s.round_to is some(step) and 0 < 2 * e.components.rounding <= step),
+    made.count(((s, e)) => s.round_to is some(step) and 2 * e.components.rounding > step),
     made.count(((s, e)) => e.working.minimum > s.residence.full_minimum),
     made.count(((s, e)) => e.working.minimum > 0 and s.residence.minimum_year is none),
     made.count(((_, e)) => e.components.best_years > 0 and e.components.all_years > 0),

@@ -184,5 +184,10 @@ pub fn draw_case(edit rng: Rng) -> (Scheme, Record) {
     add_expected(edit rng, edit life, drawn.valuation.base_amounts[0].amount)
   }
 
+  // With a small step, a pension is often just halfway between two multiples.
+  if rng.below(2) == 0 {
+    drawn.round_to = figure(edit rng, 1, [10, 1_000][rng.below(2)])
+  }
+
   (drawn, life)
 }

@@ -216,8 +216,20 @@ test "the printed components add up, and can be redone on a calculator" (seed: I
 
   [top_up, minimum] = printed(text, "COMPONENTS", "Guaranteed top-up") else panic("no top-up")
   monthly = FourPlaces(estimate.monthly)
-  expect blend + change + top_up == monthly
-  expect max(after, minimum) == monthly
+  unrounded = blend + change + top_up
+  expect max(after, minimum) == unrounded
+
+  rounding = printed(text, "COMPONENTS", "Rounding")
+  if scheme.round_to is some(round_to) {
+    step = FourPlaces(round_to)
+    nearest = quotient([unrounded], [step]) * round_to
+    expect rounding == [monthly - unrounded, unrounded, step]
+    expect monthly == if nearest < minimum { nearest + step } else { nearest }
+    expect text.contains(if nearest < minimum { " up to the next " } else { " to the nearest " })
+  } else {
+    expect rounding == [] and unrounded == monthly
+  }
+
   expect minimum == printed(text, "FORMULAS", "Minimum")[0]
   expect printed(text, "COMPONENTS", "Monthly pension") == [monthly]
   expect numbers(text.lines()[0]) == [monthly]

@@ -121,11 +121,13 @@ pub spec fn Estimate.follows_blend(self, scheme: Scheme, record: Record) -> Bool
 }
 
 pub spec fn Estimate.follows_age_and_minimum(self, scheme: Scheme, record: Record) -> Bool {
+  unrounded = max(@working.adjusted, @working.minimum)
   @working.age_in_months == ordinal(record.retires) - ordinal(record.born)
     and @working.age_factor.units == scheme.factor_units(@working.age_in_months)
     and @working.adjusted == scaled(@working.blended, @working.age_factor)
     and @components.age_adjustment == @working.adjusted - @working.blended
-    and @monthly == max(@working.adjusted, @working.minimum)
+    and @components.top_up == unrounded - @working.adjusted
+    and @monthly == scheme.due_after_rounding(unrounded, @working.minimum)
 }
 
 // A share is within a krone of its exact part of the amount.
@@ -192,7 +194,22 @@ pub fn estimate_pension(scheme: Scheme, record: Record) -> Estimate {
 
   // A top-up is never a krone more than the minimum calls for.
   claim if succeeds and result.components.top_up > 0 {
-    not scheme.meets_minimum(result.monthly - 1, result.working.resident_months)
+    unrounded = result.monthly - result.components.rounding
+    not scheme.meets_minimum(unrounded - 1, result.working.resident_months)
+  }
+
+  // The pension is a multiple of `round_to`, and isn't rounded if there's none.
+  claim if succeeds and scheme.round_to is some(step) { result.monthly % step == 0 }
+  claim if succeeds and scheme.round_to is none { result.components.rounding == 0 }
+
+  // Rounding takes less than half a step, and adds less than a whole one. It adds more than half
+  // only if a step less would be below the minimum.
+  claim if succeeds and scheme.round_to is some(step) {
+    -step < 2 * result.components.rounding < 2 * step
+  }
+
+  claim if succeeds and scheme.round_to is some(step) and 2 * result.components.rounding > step {
+    not scheme.meets_minimum(result.monthly - step, result.working.resident_months)
   }
 
   // Each year from the birth to the retirement is listed once, and no care credit has lowered it.

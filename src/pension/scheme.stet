@@ -127,8 +127,20 @@ pub fn Scheme.revalued_minimum(self) -> Kroner {
   @valuation.revalue(@residence.full_minimum, @minimum_year())
 }
 
+pub spec fn Scheme.due_after_rounding(self, amount: Int, minimum: Int) -> Int {
+  opaque
+
+  step = @round_to else return amount
+  closest = nearest(amount, step) * step
+  if closest < minimum { closest + step } else { closest }
+}
+
 // Rounds a pension to the nearest multiple of `round_to` that isn't below the person's minimum.
 pub fn Scheme.round_pension(self, amount: Kroner, minimum: Kroner) -> Kroner {
+  require amount >= minimum
+  claim result == @due_after_rounding(amount, minimum)
+  claim result >= minimum
+
   step = @round_to else return amount
   max(nearest_multiple(amount, step), minimum.round_up(step))
 }

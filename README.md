@@ -51,7 +51,8 @@ to the year 9999. Dates that have passed are listed too. `--compare --json` prin
 lines, each with `retires`, `age_in_months` and these:
 
 - **Expected years** (`expected_years`) is how many years use expected earnings above 0.
-- **Monthly** (`monthly`) is the pension, and **Top-up** (`top_up`) is the top-up in it.
+- **Monthly** (`monthly`) is the pension, after any rounding, and **Top-up** (`top_up`) is the
+  top-up in it.
 - **Change** (`change`) is this pension less the one at the record's date.
 - **Waiting pays at** (`break_even_months`) takes this date and the record's. Each pays from its own
   month on, with no interest. It's the lowest age, from the later date on, at which the later has
@@ -86,6 +87,11 @@ calculator as they're printed. Redoing a year's line also takes the scheme's G, 
    `minimum_year`. It's revalued like earnings, and then cut in proportion to residence and rounded
    up. Residence counts at the scheme's `ages` until retirement, up to `full_years`. Less than
    `qualifying_years` earns no minimum and no basic pension.
+7. **Rounding** applies if the scheme has `round_to` beside its `name`, a whole number of kroner
+   from 1 to 1 000. The sample has none. The pension goes to the nearest multiple, with a half going
+   up. **If that's below the person's minimum, it goes to the next multiple up.** The difference is
+   a sixth component, which may be negative, and the other five and the years stay as they are.
+   Without `round_to`, the report has no Rounding line, and `components.rounding` in JSON is 0.
 
 **Without `minimum_year`, the minimum doesn't follow G.** It's then taken to be in kroner of the
 valuation `year`, whichever year that is.
@@ -100,6 +106,10 @@ The amount is a year's earnings in kroner of the valuation year, so it needs no 
 with two periods, or with a period and an earnings row (even of 0), is refused. The report marks
 each year that uses more than 0 with `expected earnings`. In JSON, a year's `valued.expected` is the
 amount used, or 0.
+
+**An earnings row always stands for its whole year,** since a record can't say that it's a
+part-year. For someone who works on, replace such a row with an expected period for that whole year.
+Otherwise later dates count the part as all that was earned, and waiting looks worse than it is.
 
 A record that goes past the calendar year of retirement may be true, so it gets its estimate. In
 case a year is mistyped, the top of the report says "Check the record", with the latest such year of
@@ -153,10 +163,12 @@ And of every estimate that it gives:
   that formula.
 - The two formulas, the basic pension, the blend and the age factor give the amounts that are
   described above, to the krone.
-- The five components add up to the monthly pension, to the krone.
+- The six components add up to the monthly pension, to the krone.
 - The pension is never below the minimum that residence has earned, revalued from `minimum_year` to
-  the valuation year, and a top-up goes no further than that. Each month of residence counts once,
-  however many stays cover it.
+  the valuation year, even after rounding. A top-up goes no further than that minimum. Each month of
+  residence counts once, however many stays cover it.
+- With `round_to`, the pension is a multiple of it. It's the nearest one, with a half going up, or
+  the next one up if the nearest is below the minimum. Without `round_to`, Rounding is 0.
 - The years' contributions add up to the components Best years and All years, and each is less than
   a krone from its exact share.
 - Adding care or a stay to a record, or earning or expecting more in any year, never lowers the
@@ -192,6 +204,7 @@ Only tested:
   schemes and lives, the printed figures are read back, added up and redone as on a calculator, and
   residence is counted again from the record by the rule that's printed.
 - How the comparison is printed, as text and as JSON.
+- That adding `round_to` changes nothing in an estimate but the pension and Rounding.
 - That the list of years goes no further than it has to, and that a year which is both too old and
   after retirement is called retired.
 - Which years get the kroner that are left over from sharing out a component, and that the order of

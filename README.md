@@ -82,7 +82,7 @@ calculator as they're printed. Redoing a year's line also takes the scheme's G, 
    `divisor` is a year's pension.
 4. **The blend** is the birth cohort's `new_share` of the new formula, and the rest from the old.
 5. **Retirement age** multiplies the blend by a factor from `age_factors`, which moves in equal
-   monthly steps between birthdays.
+   monthly steps between birthdays, and is rounded to four decimal places.
 6. **The top-up** lifts the result to the minimum. `full_minimum` is kroner a month in
    `minimum_year`. It's revalued like earnings, and then cut in proportion to residence and rounded
    up. Residence counts at the scheme's `ages` until retirement, up to `full_years`. Less than
@@ -148,16 +148,18 @@ text, and `comparison.choices_json(choices)` as JSON.
 Proved of `estimate_pension`, for every `Scheme` and `Record`:
 
 - It never overflows or crashes.
-- It refuses exactly when a row of the tables that it needs is missing or repeated, a year has two
-  earnings rows, a counted year has an expected period beside another or a row, or an entry is from
-  before the birth. The `Problem` that it names is a real one. Every other record gets an estimate.
+- It refuses in these cases and no others, and the reason that it gives is true:
+  - A row that it needs from the tables is missing or repeated.
+  - A year has two earnings rows.
+  - A year that counts has two expected periods, or both a period and an earnings row.
+  - An entry is from before the birth.
 
 And of every estimate that it gives:
 
 - Every year from the birth to the retirement, and on to the last earnings or care, is listed once.
-  Its earnings and care are the record's, and so are its expected earnings if it counts. Its
-  revalued earnings and care credit are what the tables make them. Its value is the higher of those
-  two, or 0 if it doesn't count.
+  It shows the record's earnings and care, and the expected earnings if the year counts.
+- A year's value is the higher of its revalued earnings and its care credit, both as the tables give
+  them. A year that doesn't count is worth 0.
 - No year that's left out of the best years is worth more than one of them. There are as many best
   years as the scheme takes, or as are above its floor if that's fewer, and no other year is paid by
   that formula.
@@ -165,20 +167,23 @@ And of every estimate that it gives:
   described above, to the krone.
 - The six components add up to the monthly pension, to the krone.
 - The pension is never below the minimum that residence has earned, revalued from `minimum_year` to
-  the valuation year, even after rounding. A top-up goes no further than that minimum. Each month of
-  residence counts once, however many stays cover it.
+  the valuation year, even after rounding. A top-up lifts it just to that minimum, though rounding
+  may then add more.
+- Each month of residence counts once, however many stays cover it.
 - With `round_to`, the pension is a multiple of it. It's the nearest one, with a half going up, or
   the next one up if the nearest is below the minimum. Without `round_to`, Rounding is 0.
 - The years' contributions add up to the components Best years and All years, and each is less than
   a krone from its exact share.
+
+And of two records that both get an estimate, with the same scheme, birth and date of retirement:
+
 - Adding care or a stay to a record, or earning or expecting more in any year, never lowers the
   monthly pension or any year's value.
 - Expected earnings give the same monthly pension as recorded earnings of the same revalued amount.
 - Earnings, expected earnings and care from before `first_year` never change the monthly pension,
   and need no row of the tables.
 
-Those last three compare two records that both get an estimate. A new year that the tables don't
-cover is refused, and so is one that's given twice.
+Adding to a record can still get it refused, as when the tables don't cover the new year.
 
 Proved of `compare_dates`:
 
@@ -194,8 +199,9 @@ The proofs start from a `Scheme` and a `Record`, and stop at the `Estimate` or t
 They show that the calculation follows this page, and not that this page or the tables follow the
 law.
 
-Checked at run time, whenever a scheme or a record is read or built: that each figure is within its
-limits, and that no range is backward.
+Checked at run time: that each figure in a scheme or a record is within its limits, and that no
+range is backward. `from_json` and the command refuse a bad one. **If your own code builds a scheme
+or a record with a bad one, the program panics,** so check your figures first, or use `from_json`.
 
 Only tested:
 

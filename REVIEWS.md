@@ -43,3 +43,50 @@ sample scheme.
 8. **Two expected periods that overlap are blamed on the wrong list.** In still_working.json, start
    the second in 2025. The refusal is `there is more than one row for 2025 in the record's earnings`,
    though `earnings` has no row for 2025.
+
+## 2027-01-08, second review, at 575de30
+
+**No bug was found.** This review looked where the one above didn't.
+
+### What was tried
+
+- The printed report and each year's figures, for 2,000 random schemes and records with many ties,
+  rates of 0 and 1, and valuation years from 1967 to 2025. Every cell and remark under YEAR BY YEAR,
+  and the same figures in JSON, agreed with a separate model, down to the leftover kroner. The
+  printed components and formulas gave their amounts when redone from the text.
+- The same 2,000 with their rows shuffled, and each stay and period of care given twice. The report
+  and its comparison didn't change by a byte.
+- About 100 ways to write a number, a month or a kind of care, such as exponents, quoted numbers,
+  `0,181`, five decimals, numbers that would wrap, and a name repeated through an escape. Each was
+  read rightly or refused.
+- Files reached through links, a slow pipe and odd file names, CRLF line ends, wrong arguments, a
+  closed output, and the program's own JSON given back as a record. `-` for standard input is
+  refused, but /dev/stdin works.
+- Scheme names that are empty, very long, in other scripts, or made to look like a heading.
+- From a caller of the library: schemes, records and estimates saved as JSON and read back. They
+  came back equal.
+- 10,000 stays and 9,000 periods of care, with `--compare`, which took 0.2 s.
+
+### For the owner to decide
+
+These are beside the eight above, which still stand. None breaks a written rule, but each could hurt
+a user. They use the sample scheme.
+
+1. **A mistyped figure in the tables can't be seen in the report.** With G for 1991 typed as 3503
+   for 35033, record.json gets 16 850 and not 16 260, and 1991 becomes a best year. There's no
+   warning, though G then falls by nine tenths in one year. The report doesn't print that year's G,
+   or the formulas' rates. Such a slip touches everyone who earned in that year.
+2. **Care that starts in early childhood brings no warning, and can overpay by a lot.** In
+   record.json, typing 1963 for 1993 has a 4-year-old care for a child. Every year from age 13 to
+   1994 gets a credit, and the pension is 23 087 and not 16 260.
+3. **The comparison can say that waiting pays when both dates pay nothing.** Take someone born
+   1959-03, resident from 2017-07, with no earnings and retiring 2022-06. The lines for 62 and 63
+   show 0, a change of 0, and that waiting pays at `63 years 3 months`.
+4. **The comparison doesn't show the step at New Year.** A year's earnings count only from the next
+   January, but the lines go by birthdays. Give still_working.json a birth in 1959-12 and a
+   retirement in 2026-12. It gets 21 709, and the next line is a year later. One more month would
+   give 22 171.
+5. **`report.explain` doesn't notice an estimate from another scheme.** Make still_working.json's
+   estimate with `round_to` 1 000, and explain it with the sample scheme. There's no Rounding line,
+   so the components add up to 27 319 above a pension of 27 000. The function's comment asks for the
+   same scheme, but README.md doesn't. The command can't do this.

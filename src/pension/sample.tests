@@ -92,6 +92,21 @@ test "a year that's mistyped into the future is pointed out" {
     == (16_350, "Check the record: a stay to 2994-12 ends after retirement.")
 }
 
+// The person turns 13 in 1972.
+test "care that's mistyped into childhood is pointed out" {
+  year = each(1963, 1971)
+  expect mistyped(`"from": 1993`, "\"from\": {year}")
+    == (23_087, "Check the record: care in {year} is before the year of turning 13.")
+  expect mistyped(`"from": 1993`, `"from": 1972`) == (23_087, "")
+}
+
+test "earnings that are mistyped into childhood are pointed out, if they're above 0" {
+  expect mistyped(`"year": 2013`, `"year": 1971`)
+    == (15_539, "Check the record: earnings in 1971 are before the year of turning 13.")
+  expect mistyped(`"year": 2013`, `"year": 1972`) == (16_344, "")
+  expect mistyped("153700}", `153700}, {"year": 1971, "amount": 0}`) == (16_260, "")
+}
+
 fn columns(line: Str) -> List<Text> {
   line.split_text("  ").map(cell => "{cell.trim()}").filter(cell => not cell.is_empty())
 }

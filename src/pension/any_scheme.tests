@@ -4,6 +4,7 @@ import time { YearMonth }
 import ./drawn { between, covers, draw_care, draw_case, draw_stay }
 import ./estimate { Components, Contribution, Estimate, Working, YearLine, estimate_pension }
 import ./record { Earnings, ExpectedEarnings, Record }
+import ./report { explain }
 import ./scheme { Scheme }
 import ./units { FourPlaces }
 import ./valuation { Standing, ValuedYear }
@@ -88,6 +89,30 @@ fn model_rounding(scheme: Scheme, amount: Int, minimum: Int) -> Int {
   below = amount - amount % step
   allowed = [below, below + step].filter(paid => paid >= minimum)
   allowed.sorted_by(paid => ((paid - amount).abs(), -paid))[0] - amount
+}
+
+// Goes through every year that a drawn entry can be in.
+fn model_warnings(scheme: Scheme, record: Record) -> List<Text> {
+  ages = scheme.valuation.earning_ages
+  life = List.filled_by(200, age => record.born.year + age)
+  earned = life.filter(year => record.earnings.any(row => row.year == year and row.amount != 0))
+  cared = life.filter(year => record.caregiving.any(care => care.from <= year <= care.to))
+  retired = life.filter(year => year > record.retires.year)
+  childhood = life[..ages.from]
+  stays = record.residence
+  arrived = stays.map(stay => stay.from).sorted().last_where(at => retired.has(at.year))
+  left = stays.filter_map(stay => stay.to).sorted().last_where(at => retired.has(at.year))
+  too_young = "before the year of turning {ages.from}"
+
+  lines: List<Text?> = [
+    retired.last_where(y => earned.has(y)).map(y => "earnings in {y} are after retirement"),
+    retired.last_where(y => cared.has(y)).map(y => "care in {y} is after retirement"),
+    arrived.map(at => "a stay from {at} is after retirement"),
+    left.map(at => "a stay to {at} ends after retirement"),
+    childhood.first_where(y => earned.has(y)).map(y => "earnings in {y} are {too_young}"),
+    childhood.first_where(y => cared.has(y)).map(y => "care in {y} is {too_young}"),
+  ]
+  lines.filter_map(line => line.map(words => "Check the record: {words}."))
 }
 
 fn model(scheme: Scheme, record: Record) -> Estimate {
@@ -183,6 +208,14 @@ test "every figure of an estimate matches the model, under any scheme" (seed: In
   var rng = random.new(seed)
   (scheme, record) = draw_case(edit rng)
   expect estimate_pension(scheme, record) == model(scheme, record)
+}
+
+test "the report points out just the entries that the model does, under any scheme" (seed: Int) {
+  var rng = random.new(seed)
+  (scheme, record) = draw_case(edit rng)
+  report = explain(scheme, record, estimate_pension(scheme, record))
+  (heading, _) = report.cut_text("\n\n")
+  expect heading.lines()[3..].map(line => "{line}") == model_warnings(scheme, record)
 }
 
 test "more care never lowers a year or the pension, under any scheme" (seed: Int) {
@@ -315,4 +348,23 @@ test "the drawn cases reach each part of the calculation" {
   ]
 
   expect reached.filter(count => count < 5) == []
+}
+
+test "the drawn cases bring each warning, and often don't" {
+  (entry, when) = each(
+    ("earnings in", "after"),
+    ("care in", "after"),
+    ("a stay from", "after"),
+    ("a stay to", "after"),
+    ("earnings in", "before"),
+    ("care in", "before"),
+  )
+
+  warned = List.filled_by(200, seed => {
+    var rng = random.new(seed)
+    (scheme, record) = draw_case(edit rng)
+    model_warnings(scheme, record).any(line => line.contains(entry) and line.contains(when))
+  })
+
+  expect 5 <= warned.count(is_warned => is_warned) <= 180
 }

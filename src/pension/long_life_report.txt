@@ -1,6 +1,7 @@
 Monthly pension: 25 000 kr
 Round figures
 Amounts are in kroner of 2025, when G is 100 000.
+Check the record: earnings in 1970 are before the year of turning 13.
 
 COMPONENTS
 Basic pension       7 500  75% of 10 000 (old formula)

@@ -11,7 +11,7 @@ import ./units { BaseAmount, FourPlaces, Kroner, Rate, in_kroner, nearest_multip
 // `scheme` and `record` are the ones that the estimate was made from.
 pub fn explain(scheme: Scheme, record: Record, estimate: Estimate) -> Text {
   [
-    heading(scheme, estimate) + late_entries(record),
+    heading(scheme, estimate) + doubtful_entries(scheme, record),
     components(scheme, estimate),
     formulas(scheme, estimate),
     years(estimate),
@@ -31,10 +31,13 @@ fn heading(scheme: Scheme, estimate: Estimate) -> Text {
   )
 }
 
-// An entry after the year of retirement may be true, or its year may be mistyped.
-fn late_entries(record: Record) -> Text {
+// An entry after the year of retirement, or before the earning ages, may be true, or its year may
+// be mistyped.
+fn doubtful_entries(scheme: Scheme, record: Record) -> Text {
+  ages = scheme.valuation.earning_ages
   earned = record.earnings.filter(row => row.amount > 0).map(row => row.year)
-  cared = record.caregiving.map(care => care.to)
+  cared_from = record.caregiving.map(care => care.from)
+  cared_to = record.caregiving.map(care => care.to)
   arrived = record.residence.map(stay => stay.from)
   left = record.residence.filter_map(stay => stay.to)
 
@@ -43,7 +46,7 @@ fn late_entries(record: Record) -> Text {
     lines.add("Check the record: earnings in {year} are after retirement.\n")
   }
 
-  if cared.max() is some(year) and year > record.retires.year {
+  if cared_to.max() is some(year) and year > record.retires.year {
     lines.add("Check the record: care in {year} is after retirement.\n")
   }
 
@@ -53,6 +56,14 @@ fn late_entries(record: Record) -> Text {
 
   if left.max() is some(month) and month.year > record.retires.year {
     lines.add("Check the record: a stay to {month} ends after retirement.\n")
+  }
+
+  if earned.min() is some(year) and year - record.born.year < ages.from {
+    lines.add("Check the record: earnings in {year} are before the year of turning {ages.from}.\n")
+  }
+
+  if cared_from.min() is some(year) and year - record.born.year < ages.from {
+    lines.add("Check the record: care in {year} is before the year of turning {ages.from}.\n")
   }
 
   lines

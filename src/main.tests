@@ -35,6 +35,22 @@ test "--json prints the whole estimate" with scenarios {
   })
 }
 
+// The pension and the warnings that `--json` prints for a scheme and a record.
+fn warned_as_json(files: Str) -> (Int, List<Text>) {
+  estimate = json.parse(run_command("--json {files}").stdout)
+  (estimate.at("monthly").int(), estimate.at("warnings").items().map(line => line.text()))
+}
+
+test "--json warns of a mistyped year, and has an empty list if there's none" with scenarios {
+  with_tool(() => {
+    write_file("slip", record_text.replace(`"year": 2015`, `"year": 2051`))
+    expect warned_as_json("scheme slip")
+      == (15_644, ["Check the record: earnings in 2051 are after retirement."])
+    expect warned_as_json("scheme record") == (16_260, [])
+    expect warned_as_json("scheme working") == (27_319, [])
+  })
+}
+
 test "--json gives the expected earnings that each year used" with scenarios {
   with_tool(() => {
     estimate = json.parse(run_command("--json scheme working").stdout)

@@ -1,5 +1,7 @@
 // These tests run the real command on a simulated machine.
+import random
 import server/scenarios { CommandResult, run_command, start_command, write_file }
+import ./pension/drawn { draw_case }
 import ./pension/estimate { Estimate }
 import ./pension/fixtures { early_record, sample_rounding_to }
 
@@ -48,6 +50,19 @@ test "--json warns of a mistyped year, and has an empty list if there's none" wi
       == (15_644, ["Check the record: earnings in 2051 are after retirement."])
     expect warned_as_json("scheme record") == (16_260, [])
     expect warned_as_json("scheme working") == (27_319, [])
+  })
+}
+
+test "--json warns of just what the report does, under any scheme" (seed: Int) with scenarios {
+  var rng = random.new(seed)
+  (scheme, record) = draw_case(edit rng)
+  with_tool(() => {
+    write_file("tables", json.encode(scheme))
+    write_file("life", json.encode(record))
+    (_, warnings) = warned_as_json("tables life")
+    report = run_command("tables life").stdout
+    expect warnings
+      == report.lines().filter(line => line.contains("Check the record")).map(line => "{line}")
   })
 }
 

@@ -31,6 +31,8 @@
 13. With `round_to`, my monthly pension is a multiple of it.
 14. A scheme without `round_to` gives every amount, report and refusal that it gave before there was
     such a field.
+15. The JSON of my estimate warns of just what my report warns of, and a warning never changes an
+    amount.
 
 ## Other rules
 

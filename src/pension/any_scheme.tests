@@ -169,6 +169,7 @@ fn model(scheme: Scheme, record: Record) -> Estimate {
   from_all = model_shares(all_years, new_accruals)
   Estimate {
     monthly: adjusted + top_up + rounding,
+    warnings: model_warnings(scheme, record),
     components: Components {
       basic_pension,
       best_years,
@@ -271,8 +272,8 @@ test "a year pays the same if it's expected and not recorded, under any scheme" 
     }
   }
 
-  expect Estimate { ..estimate_pension(scheme, moved), years: [] }
-    == Estimate { ..estimate_pension(scheme, record), years: [] }
+  expect Estimate { ..estimate_pension(scheme, moved), warnings: [], years: [] }
+    == Estimate { ..estimate_pension(scheme, record), warnings: [], years: [] }
 }
 
 test "years before the scheme began need no rows, and change no amount" (seed: Int) {
@@ -297,7 +298,8 @@ test "years before the scheme began need no rows, and change no amount" (seed: I
 
   whole = estimate_pension(scheme, record)
   without = estimate_pension(scheme, trimmed)
-  expect Estimate { ..whole, years: [] } == Estimate { ..without, years: [] }
+  expect Estimate { ..whole, warnings: [], years: [] }
+    == Estimate { ..without, warnings: [], years: [] }
   expect whole.working.resident_months == model_residence(scheme, record).size
 }
 

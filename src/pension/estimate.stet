@@ -12,6 +12,7 @@ import ./residence { MonthCount, ResidenceRules, ordinal }
 import ./scheme { Factor, Scheme }
 import ./units { Accrual, BaseAmount, Kroner, Rate, divide, in_kroner, nearest, scaled, times }
 import ./valuation { Valuation, ValuedYear }
+import ./warnings { warnings_for }
 
 pub type ComponentKind = basic_pension | best_years | all_years | age_adjustment | top_up | rounding
 
@@ -68,10 +69,11 @@ pub data YearLine {
   all_years: Contribution,
 }
 
-// `years` has a line for each year from the birth on. Its `resident_months`, and those in
-// `working`, are only the months that count.
+// `warnings` are the report's "Check the record" lines. `years` has a line for each year from the
+// birth on. Its `resident_months`, and those in `working`, are only the months that count.
 pub data Estimate {
   monthly: Kroner,
+  warnings: List<Text> = [],
   components: Components,
   working: Working,
   years: List<YearLine>,
@@ -334,6 +336,7 @@ pub fn estimate_pension(scheme: Scheme, record: Record) -> Estimate {
 
   Estimate {
     monthly,
+    warnings: warnings_for(record, scheme.valuation.earning_ages),
     components: Components {
       basic_pension: basic_part,
       best_years: best_part,

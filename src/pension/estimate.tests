@@ -92,6 +92,13 @@ test "each year shows what it adds to the monthly amount" {
     == [(1985, 7_500, 150), (1995, 7_500, 150), (2005, 0, 150), (2015, 0, 150)]
 }
 
+test "an estimate's JSON can be read without its warnings" {
+  estimate = estimate_pension(round_scheme(), worker())
+  saved = json.encode(estimate).replace(`"warnings":[],`, "")
+  expect not saved.contains("warnings")
+  expect json.decode_strict<Estimate>(saved) == estimate
+}
+
 test "a krone that's left over goes to the year that was nearest to it" {
   expect share_out(100, [0, 1, 1, 1]).map(each => each.monthly) == [0, 34, 33, 33]
   expect share_out(100, [1, 0, 2]).map(each => each.monthly) == [33, 0, 67]

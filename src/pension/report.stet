@@ -7,11 +7,13 @@ import ./record { Record }
 import ./residence { ResidenceRules }
 import ./scheme { RoundingStep, Scheme }
 import ./units { BaseAmount, FourPlaces, Kroner, Rate, in_kroner, nearest_multiple }
+import ./warnings { warnings_for }
 
 // `scheme` and `record` are the ones that the estimate was made from.
 pub fn explain(scheme: Scheme, record: Record, estimate: Estimate) -> Text {
+  warnings = warnings_for(record, scheme.valuation.earning_ages).map(line => "{line}\n")
   [
-    heading(scheme, estimate) + doubtful_entries(scheme, record),
+    heading(scheme, estimate) + warnings.join(""),
     components(scheme, estimate),
     formulas(scheme, estimate),
     years(estimate),
@@ -29,44 +31,6 @@ fn heading(scheme: Scheme, estimate: Estimate) -> Text {
     ],
     [],
   )
-}
-
-// An entry after the year of retirement, or before the earning ages, may be true, or its year may
-// be mistyped.
-fn doubtful_entries(scheme: Scheme, record: Record) -> Text {
-  ages = scheme.valuation.earning_ages
-  earned = record.earnings.filter(row => row.amount > 0).map(row => row.year)
-  cared_from = record.caregiving.map(care => care.from)
-  cared_to = record.caregiving.map(care => care.to)
-  arrived = record.residence.map(stay => stay.from)
-  left = record.residence.filter_map(stay => stay.to)
-
-  var lines = ""
-  if earned.max() is some(year) and year > record.retires.year {
-    lines.add("Check the record: earnings in {year} are after retirement.\n")
-  }
-
-  if cared_to.max() is some(year) and year > record.retires.year {
-    lines.add("Check the record: care in {year} is after retirement.\n")
-  }
-
-  if arrived.max() is some(month) and month.year > record.retires.year {
-    lines.add("Check the record: a stay from {month} is after retirement.\n")
-  }
-
-  if left.max() is some(month) and month.year > record.retires.year {
-    lines.add("Check the record: a stay to {month} ends after retirement.\n")
-  }
-
-  if earned.min() is some(year) and year - record.born.year < ages.from {
-    lines.add("Check the record: earnings in {year} are before the year of turning {ages.from}.\n")
-  }
-
-  if cared_from.min() is some(year) and year - record.born.year < ages.from {
-    lines.add("Check the record: care in {year} is before the year of turning {ages.from}.\n")
-  }
-
-  lines
 }
 
 table title(kind: ComponentKind) -> Str {

@@ -53,6 +53,29 @@ test "--json warns of a mistyped year, and has an empty list if there's none" wi
   })
 }
 
+test "four slips bring the same four lines in the report and in JSON" with scenarios {
+  slips = working_text
+    .replace(`"from": 1993`, `"from": 1963`)
+    .replace(`"year": 2013`, `"year": 1971`)
+    .replace(`"year": 2015`, `"year": 2051`)
+    .replace(`"from": 2026`, `"from": 2206`)
+
+  warnings: List<Text> = [
+    "Check the record: earnings in 2051 are after retirement.",
+    "Check the record: earnings in 1971 are before the year of turning 13.",
+    "Check the record: care in 1963 is before the year of turning 13.",
+    "Check the record: expected earnings from 2206 are after the year of turning 75.",
+  ]
+
+  with_tool(() => {
+    write_file("slips", slips)
+    expect warned_as_json("scheme slips") == (33_299, warnings)
+    report = run_command("scheme slips" + each("", " --compare")).stdout
+    (heading, _) = report.cut_text("\n\n")
+    expect heading.lines()[3..].join("\n") == warnings.join("\n")
+  })
+}
+
 test "--json warns of just what the report does, under any scheme" (seed: Int) with scenarios {
   var rng = random.new(seed)
   (scheme, record) = draw_case(edit rng)

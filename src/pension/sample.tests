@@ -73,9 +73,9 @@ test "years before the scheme began are listed, and count only as residence" {
 }
 
 // The monthly pension, and the report's lines from the fourth to the first blank one.
-fn mistyped(right: Str, wrong: Str) -> (Int, Text) {
+fn mistyped(right: Str, wrong: Str, record_json: [u8] = sample_record) -> (Int, Text) {
   scheme = Scheme.from_json(sample_scheme)
-  record = Record.from_json(sample_record.replace(right, wrong))
+  record = Record.from_json(record_json.replace(right, wrong))
   text = report_of(scheme, record)
   (heading, _) = text.cut_text("\n\n")
   (estimate_pension(scheme, record).monthly, heading.lines()[3..].join("\n"))
@@ -105,6 +105,15 @@ test "earnings that are mistyped into childhood are pointed out, if they're abov
     == (15_539, "Check the record: earnings in 1971 are before the year of turning 13.")
   expect mistyped(`"year": 2013`, `"year": 1972`) == (16_344, "")
   expect mistyped("153700}", `153700}, {"year": 1971, "amount": 0}`) == (16_260, "")
+}
+
+// The person turns 75 in 2034.
+test "an expected period that's mistyped past the earning ages is pointed out, if it's above 0" {
+  year = each(2206, 2035)
+  expect mistyped("2026", "{year}", working_record)
+    == (25_997, "Check the record: expected earnings from {year} are after the year of turning 75.")
+  expect mistyped("2026", "2034", working_record) == (25_997, "")
+  expect mistyped(`2026, "amount": 300000`, `2206, "amount": 0`, working_record) == (25_997, "")
 }
 
 fn columns(line: Str) -> List<Text> {

@@ -97,12 +97,15 @@ fn model_warnings(scheme: Scheme, record: Record) -> List<Text> {
   life = List.filled_by(200, age => record.born.year + age)
   earned = life.filter(year => record.earnings.any(row => row.year == year and row.amount != 0))
   cared = life.filter(year => record.caregiving.any(care => care.from <= year <= care.to))
+  starts = record.expected.filter(period => period.amount != 0).map(period => period.from)
   retired = life.filter(year => year > record.retires.year)
   childhood = life[..ages.from]
+  old_age = life[ages.to + 1..]
   stays = record.residence
   arrived = stays.map(stay => stay.from).sorted().last_where(at => retired.has(at.year))
   left = stays.filter_map(stay => stay.to).sorted().last_where(at => retired.has(at.year))
   too_young = "before the year of turning {ages.from}"
+  too_old = "after the year of turning {ages.to}"
 
   lines: List<Text?> = [
     retired.last_where(y => earned.has(y)).map(y => "earnings in {y} are after retirement"),
@@ -111,6 +114,7 @@ fn model_warnings(scheme: Scheme, record: Record) -> List<Text> {
     left.map(at => "a stay to {at} ends after retirement"),
     childhood.first_where(y => earned.has(y)).map(y => "earnings in {y} are {too_young}"),
     childhood.first_where(y => cared.has(y)).map(y => "care in {y} is {too_young}"),
+    old_age.last_where(y => starts.has(y)).map(y => "expected earnings from {y} are {too_old}"),
   ]
   lines.filter_map(line => line.map(words => "Check the record: {words}."))
 }
@@ -360,6 +364,7 @@ test "the drawn cases bring each warning, and often don't" {
     ("a stay to", "after"),
     ("earnings in", "before"),
     ("care in", "before"),
+    ("expected earnings from", "after"),
   )
 
   warned = List.filled_by(200, seed => {

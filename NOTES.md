@@ -58,9 +58,9 @@
   `16 260 to the nearest 100`, or where rule 4 decides, like
   `20 200 up to the next 1 000, since the nearest is below the minimum`.
 - A "Check the record" line comes straight under "Amounts are in kroner of…". There's at most one
-  each for earnings, care, a stay's start and a stay's end after retirement, and then for earnings
-  and care before `earning_ages`, in that order. One stay, or one period of care, can bring two.
-  They go by the record's own date, with `--compare` too.
+  each for earnings, care, a stay's start and a stay's end after retirement, for earnings and care
+  before `earning_ages`, and for an expected period after them, in that order. One stay, or one
+  period of care, can bring two. They go by the record's own date, with `--compare` too.
 - If the earlier of two dates pays nothing, waiting pays at the later date itself. If the later date
   is past 100 years, it's `not by 100` whatever they pay.
 - An age that's repeated in `age_factors` gets one line in the comparison, which is refused.

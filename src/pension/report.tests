@@ -125,6 +125,32 @@ test "an entry is only pointed out from the calendar year after retirement" {
   expect report(round_scheme(), record).count("Check the record") == lines
 }
 
+// The person turns 13 in 1971, and 69 in 2027.
+test "each kind of entry outside the earning ages gets one line, for its furthest" {
+  record = Record {
+    ..person([(1969, 5), (1960, 0), (1965, 1), (1970, 5)]),
+    caregiving: [
+      Caregiving { kind: :child, from: 1968, to: 1968 },
+      Caregiving { kind: :adult, from: 1962, to: 1969 },
+      Caregiving { kind: :child, from: 1964, to: 1964 },
+    ],
+    expected: [
+      ExpectedEarnings { from: 1958, to: 1960, amount: 5 },
+      ExpectedEarnings { from: 2028, to: 2050, amount: 5 },
+      ExpectedEarnings { from: 2031, amount: 1 },
+      ExpectedEarnings { from: 2040, amount: 0 },
+      ExpectedEarnings { from: 2029, amount: 5 },
+    ],
+  }
+
+  expect report(round_scheme(), record).lines()[3..7] == [
+    "Check the record: earnings in 1965 are before the year of turning 13.",
+    "Check the record: care in 1962 is before the year of turning 13.",
+    "Check the record: expected earnings from 2031 are after the year of turning 69.",
+    "",
+  ]
+}
+
 test "a scheme's name can't forge a line or control the terminal" {
   text = report(Scheme { ..round_scheme(), name: "a\nb\u{1b}" }, person([]))
   expect text.lines()[1] == "a\u{fffd}b\u{fffd}"

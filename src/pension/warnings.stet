@@ -9,6 +9,7 @@ pub fn warnings_for(record: Record, ages: Ages) -> List<Text> {
   cared_to = record.caregiving.map(care => care.to)
   arrived = record.residence.map(stay => stay.from)
   left = record.residence.filter_map(stay => stay.to)
+  expected_from = record.expected.filter(period => period.amount > 0).map(period => period.from)
 
   var lines = List<Text>()
   if earned.max() is some(year) and year > record.retires.year {
@@ -33,6 +34,13 @@ pub fn warnings_for(record: Record, ages: Ages) -> List<Text> {
 
   if cared_from.min() is some(year) and year - record.born.year < ages.from {
     lines.push("Check the record: care in {year} is before the year of turning {ages.from}.")
+  }
+
+  // A period that only starts after retirement is no slip, since a comparison may use it.
+  if expected_from.max() is some(year) and year - record.born.year > ages.to {
+    lines.push(
+      "Check the record: expected earnings from {year} are after the year of turning {ages.to}."
+    )
   }
 
   lines

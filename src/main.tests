@@ -105,7 +105,23 @@ test "a year with both recorded and expected earnings is refused" with scenarios
   with_tool(() => {
     write_file("both", working_text.replace("153700}", `153700}, {"year": 2024, "amount": 0}`))
     expect run_command("scheme both" + each("", " --compare", " --compare --json"))
-      == refused("there is more than one row for 2024 in the record's earnings")
+      == refused("the record has both an earnings row and an expected period for 2024")
+  })
+}
+
+test "a year that's given twice is blamed on the list that has it twice" with scenarios {
+  two_periods = working_text.replace(`"from": 2026`, `"from": 2025`)
+  row_and_period = working_text.replace(`"from": 2023`, `"from": 2022`)
+  two_rows = row_and_period.replace("153700}", `153700}, {"year": 2022, "amount": 5}`)
+  (record, reason) = each(
+    (two_periods, "the record has more than one expected period for 2025"),
+    (row_and_period, "the record has both an earnings row and an expected period for 2022"),
+    (two_rows, "there is more than one row for 2022 in the record's earnings"),
+  )
+
+  with_tool(() => {
+    write_file("twice", record)
+    expect run_command("scheme twice") == refused(reason)
   })
 }
 
@@ -145,9 +161,14 @@ test "another date that's refused is a line of the comparison, and no error" wit
     )
 
     expect run_command("scheme overlap --compare").exit_code == 0
-    expect compared_as_json("overlap")[3]
-      == `{"retires":"2023-03","age_in_months":768,`
-        + `"refused":"there is more than one row for 2022 in the record's earnings"}`
+    lines = compared_as_json("overlap")
+    expect lines[..3] == compared_as_json("record")[..3]
+    reason = "the record has both an earnings row and an expected period for 2022"
+    expect lines[3..] == List.filled_by(
+      12,
+      i => "\{\"retires\":\"{2023 + i}-03\",\"age_in_months\":{768 + 12 * i},"
+        + "\"refused\":\"{reason}\"}",
+    )
   })
 }
 

@@ -181,7 +181,7 @@ test "a date that's refused gives its reason, and the other lines stand" {
 
   lines = compared(record)
   expect lines[..3].map(line => line[3]) == ["14 998", "16 044", "16 260"]
-  reason = "there is more than one row for 2022 in the record's earnings"
+  reason = "the record has both an earnings row and an expected period for 2022"
   expect lines[3..].map(line => line.join(" | "))
     == List.filled_by(12, i => "{2023 + i}-03 | {64 + i} years | {reason}")
 }

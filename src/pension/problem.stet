@@ -10,7 +10,12 @@ pub type Row =
   | age_factor(Int)
   | earnings(Year)
 
-pub type Problem = missing(Row) | repeated(Row) | before_birth(Year)
+pub type Problem =
+  | missing(Row)
+  | repeated(Row)
+  | before_birth(Year)
+  | expected_twice(Year)
+  | recorded_and_expected(Year)
 
 pub Problem is Shown {
   fn text(self) -> Text {
@@ -18,6 +23,9 @@ pub Problem is Shown {
       :missing(row) => "there is no row for {row.description()}"
       :repeated(row) => "there is more than one row for {row.description()}"
       :before_birth(year) => "the record has an entry in {year}, before the person was born"
+      :expected_twice(year) => "the record has more than one expected period for {year}"
+      :recorded_and_expected(year) =>
+        "the record has both an earnings row and an expected period for {year}"
     }
   }
 }

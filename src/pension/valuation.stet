@@ -114,7 +114,12 @@ pub spec fn Valuation.agrees_with(self, record: Record, shown: ValuedYear) -> Bo
 pub spec fn Valuation.has_problem(self, record: Record, problem: Problem) -> Bool {
   match problem {
     :before_birth(year) => record.is_unborn_in(year)
-    :repeated(:earnings(year)) => @earnings_given(record, year) > 1
+
+    // Of these three, a year has only the first that's true of it.
+    :repeated(:earnings(year)) => record.earnings_rows(year) > 1
+    :expected_twice(year) => record.earnings_rows(year) <= 1 and @periods_applied(record, year) > 1
+    :recorded_and_expected(year) =>
+      record.earnings_rows(year) == 1 and @periods_applied(record, year) == 1
 
     :missing(:base_amount(year)) | :repeated(:base_amount(year)) => {
       is_needed = year == @year or (@counts(record, year) and record.earned(year) > 0)
@@ -130,9 +135,9 @@ pub spec fn Valuation.has_problem(self, record: Record, problem: Problem) -> Boo
   }
 }
 
-// How many times the record gives a year's earnings. A period only applies in years that count.
-pub spec fn Valuation.earnings_given(self, record: Record, year: Int) -> Int {
-  record.earnings_rows(year) + if @counts(record, year) { record.expected_periods(year) } else { 0 }
+// An expected period only applies in years that count.
+pub spec fn Valuation.periods_applied(self, record: Record, year: Int) -> Int {
+  if @counts(record, year) { record.expected_periods(year) } else { 0 }
 }
 
 pub spec fn Valuation.g_rows(self, year: Int) -> Int {
@@ -145,7 +150,7 @@ pub spec fn Valuation.credit_rows(self, kind: CareKind, year: Int) -> Int {
 
 // No row that this year takes is missing or repeated.
 spec fn Valuation.has_rows_for(self, record: Record, year: Int) -> Bool {
-  @earnings_given(record, year) <= 1
+  record.earnings_rows(year) + @periods_applied(record, year) <= 1
     and (not @counts(record, year)
       or ((record.earned(year) == 0 or @g_rows(year) == 1)
         and (not record.cared(:child, year) or @credit_rows(:child, year) == 1)

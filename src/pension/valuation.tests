@@ -145,6 +145,24 @@ test "a counted year with two periods, or a period and a row, is refused even if
   expect valued(record, 1990) fails Problem.repeated(:earnings(1990))
 }
 
+fn refusal_of(record: Record) -> Text {
+  _ = round_valuation().value_life(record) catch problem { return "{problem}" }
+  "accepted"
+}
+
+// The claims stop at the Problem, so this reads its words. 1990 counts, and 2025 doesn't.
+test "a refusal's words are true of the rows and periods that the year has" {
+  (year, rows, periods) = (each(1990, 2025), each(0..=3), each(0..=3))
+  record = expecting(List.filled(rows, (year, 5)), List.filled(periods, (year, none, 7)))
+  reason = refusal_of(record)
+  expect reason == match (year, rows, periods) {
+    (_, 2..=3, _) => "there is more than one row for {year} in the record's earnings"
+    (1990, _, 2..=3) => "the record has more than one expected period for 1990"
+    (1990, 1, 1) => "the record has both an earnings row and an expected period for 1990"
+    else => "accepted"
+  }
+}
+
 test "periods and rows may overlap in a year that doesn't count" {
   year = each(1970, 1980, 2025)
   life = begun_in(1981).value_life(expecting([(year, 5)], [(year, year, 7), (year, year, 8)]))

@@ -33,6 +33,7 @@
     such a field.
 15. The JSON of my estimate warns of just what my report warns of, and a warning never changes an
     amount.
+16. A refusal's reason is true of the list that it names.
 
 ## Other rules
 
@@ -45,6 +46,8 @@
   with no row and no expected period has no earnings.
 - An expected period of 0 is a period like any other, so it's refused if it shares a counted year
   with another period or an earnings row. In a year that doesn't count, they may overlap.
+- A year that's given twice is refused for the first of these that's true: it has more than one
+  earnings row, more than one expected period, or both a row and a period.
 - A year with both kinds of care gets the higher credit, and not both.
 - G is needed for the valuation year, for `minimum_year` even if no minimum is earned, and for each
   counted year with recorded earnings. A table row that the estimate doesn't need may be missing or

@@ -12,6 +12,8 @@ pub data Earnings { year: Year, amount: Income }
 pub data ExpectedEarnings { from: Year, to: Year? = none, amount: Income }
   where from <= (to else from), "`from` is after `to`"
 
+fn ExpectedEarnings.covers(self, year: Year) -> Bool { @from <= year <= (@to else year) }
+
 // Who was cared for: a young child, or an adult who is ill, disabled or old.
 pub type CareKind = child | adult
 
@@ -79,13 +81,9 @@ pub fn Record.earnings_in(self, year: Year) -> Income {
 pub fn Record.expected_in(self, year: Year) -> Income {
   claim if succeeds { result == @expects(year) }
 
-  period = optional_row(
-    @expected,
-    :earnings(year),
-    each => each.from <= year <= (each.to else year),
-  ) else return 0
-
-  if @earnings.any(row => row.year == year) { fail Problem.repeated(:earnings(year)) }
+  if @expected.count(each => each.covers(year)) > 1 { fail Problem.expected_twice(year) }
+  period = @expected.first_where(each => each.covers(year)) else return 0
+  if @earnings.any(row => row.year == year) { fail Problem.recorded_and_expected(year) }
   period.amount
 }
 

@@ -137,12 +137,10 @@ test "expected earnings apply only in years that count, and add no years to the 
 
 test "a counted year with two periods, or a period and a row, is refused even if one is 0" {
   (one, other) = (each(0, 7), each(0, 7))
-  record = each(
-    expecting([], [(1990, none, one), (1980, 1990, other)]),
-    expecting([(1990, one)], [(1980, none, other)]),
-  )
-
-  expect valued(record, 1990) fails Problem.repeated(:earnings(1990))
+  two_periods = expecting([], [(1990, none, one), (1980, 1990, other)])
+  row_and_period = expecting([(1990, one)], [(1980, none, other)])
+  expect valued(two_periods, 1990) fails Problem.expected_twice(1990)
+  expect valued(row_and_period, 1990) fails Problem.recorded_and_expected(1990)
 }
 
 fn refusal_of(record: Record) -> Text {

@@ -1,10 +1,11 @@
 // The owner's worked cases. Each changes a little in the sample scheme or the sample record.
-import ./comparison { compare_dates }
+import json
+import ./comparison { choices_json, compare_dates }
 import ./estimate { ComponentKind, estimate_pension }
 import ./fixtures {
   early_record, month, sample_record, sample_rounding_to, sample_scheme, working_record,
 }
-import ./record { Caregiving, ExpectedEarnings, Record, Stay }
+import ./record { Caregiving, Earnings, ExpectedEarnings, Record, Stay }
 import ./report { explain, when_to_retire }
 import ./scheme { Scheme }
 import ./valuation { BaseAmountRow }
@@ -203,6 +204,43 @@ test "waiting doesn't pay while the top-up absorbs it" {
   expect lines[1..13].all(line => line[6] == "not by 100")
   expect lines[13].join(" | ")
     == "2038-05 | 75 years | 53 | 31 461 | 0 | 11 261 | 98 years 4 months"
+}
+
+test "waiting doesn't pay if both dates pay nothing" {
+  record = Record {
+    born: month("1959-03"),
+    retires: month("2022-06"),
+    earnings: [],
+    residence: [Stay { from: month("2017-07") }],
+  }
+
+  expect compared(record)[..4].map(line => line.join(" | ")) == [
+    "2021-03 | 62 years | 0 | 0 | 0 | 0 | not by 100",
+    "2022-03 | 63 years | 0 | 0 | 0 | 0 | not by 100",
+    "2022-06 | 63 years 3 months | 0 | 0 | 0 | 0 | as on record",
+    "2023-03 | 64 years | 0 | 2 862 | 2 336 | 2 862 | 64 years",
+  ]
+
+  lines = json.parse(choices_json(compare_dates(Scheme.from_json(sample_scheme), record)))
+  ages = lines.root().items().map(line => line.at("break_even_months").json())
+  expect ages[..4] == ["null", "null", "null", "768"]
+}
+
+test "waiting doesn't pay if both pensions are rounded to nothing" {
+  record = Record {
+    born: month("1963-05"),
+    retires: month("2030-05"),
+    earnings: [Earnings { year: 2020, amount: 400_000 }],
+    residence: [],
+  }
+
+  expect compared(record)[4..7].map(line => line[3]) == ["452", "476", "500"]
+  lines = compared(record, sample_rounding_to("1000"))
+  expect lines[4..7].map(line => line.join(" | ")) == [
+    "2029-05 | 66 years | 0 | 0 | 0 | 0 | not by 100",
+    "2030-05 | 67 years | 0 | 0 | 0 | 0 | as on record",
+    "2031-05 | 68 years | 0 | 1 000 | 0 | 1 000 | 68 years",
+  ]
 }
 
 fn rounding_to(step: Str) -> Scheme { Scheme.from_json(sample_rounding_to(step)) }

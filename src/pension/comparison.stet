@@ -158,6 +158,15 @@ pub fn compare_dates(scheme: Scheme, record: Record) -> List<Choice> {
     }
   }
 
+  // Waiting is only said to pay if the later date pays more a month, so never if it pays nothing.
+  claim if succeeds {
+    every choice in result {
+      if choice.outcome is :paid(pension) and pension.break_even_months is not none {
+        if choice.retires > record.retires { pension.change > 0 } else { pension.change < 0 }
+      }
+    }
+  }
+
   // Each date comes once, earliest first, with its age. None is added, and none is left out unless
   // it's past 9999.
   claim if succeeds {

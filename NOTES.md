@@ -34,6 +34,7 @@
 15. The JSON of my estimate warns of just what my report warns of, and a warning never changes an
     amount.
 16. A refusal's reason is true of the list that it names.
+17. I'm never told that waiting pays if the later date pays nothing.
 
 ## Other rules
 
@@ -64,8 +65,8 @@
   each for earnings, care, a stay's start and a stay's end after retirement, for earnings and care
   before `earning_ages`, and for an expected period after them, in that order. One stay, or one
   period of care, can bring two. They go by the record's own date, with `--compare` too.
-- If the earlier of two dates pays nothing, waiting pays at the later date itself. If the later date
-  is past 100 years, it's `not by 100` whatever they pay.
+- If only the earlier of two dates pays nothing, waiting pays at the later date itself. If the later
+  date is past 100 years, it's `not by 100` whatever they pay.
 - An age that's repeated in `age_factors` gets one line in the comparison, which is refused.
 - A counted year of care needs a row in `care_credits`. A `level` of 0 says that it earns no credit.
 - `earning_ages` and the residence `ages` mean the calendar years in which a person turns those ages.

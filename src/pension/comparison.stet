@@ -32,7 +32,7 @@ data Payments { from: Size, monthly: Kroner }
 fn Payments.total_before(self, age: Size) -> i128 { i128(age - @from) * @monthly }
 
 spec fn has_caught_up(earlier: Payments, later: Payments, age: Int) -> Bool {
-  (age - later.from) * later.monthly >= (age - earlier.from) * earlier.monthly
+  later.monthly > 0 and (age - later.from) * later.monthly >= (age - earlier.from) * earlier.monthly
 }
 
 // `found` is the lowest such age from the later date to 100 years 0 months, if there is one.
@@ -45,10 +45,12 @@ spec fn is_break_even(found: Size?, earlier: Payments, later: Payments) -> Bool 
   none_sooner and later.from <= lowest <= 1_200 and has_caught_up(earlier, later, lowest)
 }
 
-// The age in months at which the later pension has caught up with the earlier.
+// The age in months at which the later pension has caught up with the earlier. A pension of 0 never
+// does, even with another of 0.
 fn break_even(earlier: Payments, later: Payments) -> Size? {
   claim is_break_even(result, earlier, later)
 
+  if later.monthly == 0 { return none }
   for age in later.from..12 * last_break_even_age + 1 {
     if later.total_before(age) >= earlier.total_before(age) { return age }
   }
@@ -104,11 +106,21 @@ spec fn Outcome.is_compared_with(self, from: Size, own: Payments) -> Bool {
     }
 }
 
+// `is_later` says whether the outcome's date is after the record's own.
+spec fn Outcome.pays_only_if_higher(self, is_later: Bool) -> Bool {
+  opaque
+
+  :paid(pension) = self else return true
+  pension.break_even_months is none
+    or if is_later { pension.change > 0 } else { pension.change < 0 }
+}
+
 // `record` has the date to try, and `own` is what the person's own date pays.
 fn outcome(scheme: Scheme, record: Record, own: Payments) -> Outcome {
   claim never panics
   claim result.is_estimate_of(scheme, record)
   claim result.is_compared_with(record.born.months_until(record.retires), own)
+  claim result.pays_only_if_higher(record.born.months_until(record.retires) > own.from)
 
   estimate = estimate_pension(scheme, record) catch problem { return :refused(problem) }
   other = Payments { from: estimate.working.age_in_months, monthly: estimate.monthly }
@@ -161,9 +173,7 @@ pub fn compare_dates(scheme: Scheme, record: Record) -> List<Choice> {
   // Waiting is only said to pay if the later date pays more a month, so never if it pays nothing.
   claim if succeeds {
     every choice in result {
-      if choice.outcome is :paid(pension) and pension.break_even_months is not none {
-        if choice.retires > record.retires { pension.change > 0 } else { pension.change < 0 }
-      }
+      choice.outcome.pays_only_if_higher(choice.retires > record.retires)
     }
   }
 
@@ -198,6 +208,10 @@ pub fn compare_dates(scheme: Scheme, record: Record) -> List<Choice> {
   for at, age_in_months in ages {
     invariant dated == Record { ..record, retires: dated.retires }
     invariant every choice in choices { choice.outcome.is_compared_with(choice.age_in_months, own) }
+    invariant every choice in choices {
+      choice.outcome.pays_only_if_higher(choice.retires > record.retires)
+    }
+
     invariant every i in 1..choices.size { choices[i - 1].retires < choices[i].retires }
     invariant at == ages.size
       or every choice in choices { ordinal(choice.retires) < ordinal(record.born) + ages[at] }

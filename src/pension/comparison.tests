@@ -16,14 +16,15 @@ test "waiting has paid once the two sums are equal" {
   expect catches_up((800, 100), (810, each(0, 99, 100))) is none
 }
 
-test "waiting pays at once if the earlier date pays nothing" {
-  expect catches_up((800, 0), (810, each(0, 1))) == 810
+test "waiting pays at once if only the earlier date pays nothing" {
+  expect catches_up((800, 0), (810, 1)) == 810
+  expect catches_up((800, 0), (each(810, 1_200), 0)) is none
 }
 
 test "the last age that's tried is 100 years 0 months" {
   expect catches_up((800, 399), (801, 400)) == 1_200
   expect catches_up((800, 400), (801, 401)) is none
-  expect catches_up((800, 0), (1_200, 0)) == 1_200
+  expect catches_up((800, 0), (1_200, 1)) == 1_200
   expect catches_up((800, 0), (each(1_201, 1_800), 1)) is none
 }
 
@@ -57,7 +58,7 @@ test "dates past 9999 are left out" {
 
 // Pays both pensions month by month. Each is an age and a monthly amount.
 fn model_break_even(one: (Int, Int), other: (Int, Int)) -> Int? {
-  if one.0 == other.0 { return none }
+  if one.0 == other.0 or (one.1 == 0 and other.1 == 0) { return none }
   (earlier, later) = if one.0 < other.0 { (one, other) } else { (other, one) }
   var ahead = 0
   for age in 0..=1_200 {

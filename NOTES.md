@@ -2,10 +2,7 @@
 
 ## Open questions about the spec
 
-- **May rounding take a pension below the minimum?** The ticket asks for the nearest multiple of
-  `round_to`, but SPEC.md and rule 4 say that a pension is never below the minimum. Here the minimum
-  wins: if the nearest multiple is below it, the next one up is paid. So with 1 000, a minimum
-  pension of 20 200 is paid as 21 000, and not as 20 000.
+None.
 
 ## Rules that must always hold
 
@@ -29,8 +26,8 @@
 12. Each line of the comparison gives just the pension, or the refusal, that I'd get with that date
     on my record.
 13. With `round_to`, my monthly pension is a multiple of it.
-14. A scheme without `round_to` gives every amount, report and refusal that it gave before there was
-    such a field.
+14. A scheme without `round_to` gives every amount, report and refusal that it would if there were
+    no such field.
 15. The JSON of my estimate warns of just what my report warns of, and a warning never changes an
     amount.
 16. A refusal's reason is true of the list that it names.

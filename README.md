@@ -57,7 +57,8 @@ lines, each with `retires`, `age_in_months` and these:
 - **Waiting pays at** (`break_even_months`) takes this date and the record's. Each pays from its own
   month on, with no interest. It's the lowest age, from the later date on, at which the later has
   paid at least as much in all, counting the months before that age. If there's none up to 100 years
-  0 months, it's `not by 100`. That and `as on record` are `null` in JSON.
+  0 months, or both dates pay 0 after any rounding, it's `not by 100`. That and `as on record` are
+  `null` in JSON.
 
 If the record's own date is refused, so is the comparison. If another date would be, its line gives
 the reason (`refused`) in place of the figures, and the exit code is still 0.
@@ -111,10 +112,30 @@ amount used, or 0.
 part-year. For someone who works on, replace such a row with an expected period for that whole year.
 Otherwise later dates count the part as all that was earned, and waiting looks worse than it is.
 
-A record that goes past the calendar year of retirement may be true, so it gets its estimate. In
-case a year is mistyped, the top of the report says "Check the record", with the latest such year of
-earnings above 0, year of care, start of a stay, or end of a stay. Expected earnings bring no such
-warning, and the JSON has none. **A mistyped year up to retirement can't be noticed.**
+## Mistyped years
+
+An entry in an unlikely year may be true, so the record gets its estimate. In case the year is
+mistyped, the top of the report says "Check the record", at most once for each of these:
+
+- Earnings above 0, care, a stay's start and a stay's end after the calendar year of retirement.
+  Each line gives the latest.
+- Earnings above 0, and care, in a year before `earning_ages` begins. Each gives the earliest.
+- An expected period above 0 that starts in a year after `earning_ages` ends. It gives the latest
+  start.
+
+`--json` has the same lines in `warnings`, which is empty if there are none. `--compare --json` has
+no warnings. A warning never changes an amount.
+
+**These mistyped years can't be noticed,** unless they happen to get the record refused:
+
+- Earnings or care in any year from the start of `earning_ages` through the year of retirement, even
+  one before `first_year`.
+- A stay's start or end from the birth through the year of retirement, even in childhood.
+- An expected period's start in any year up to the end of `earning_ages`, even in childhood or after
+  retirement, and its end in any year.
+- The year of an earnings row or an expected period of 0.
+- The year of birth or of retirement, unless it makes one of the entries look wrong.
+- A year in the scheme.
 
 ## As a library
 
@@ -137,7 +158,8 @@ pub fn describe(scheme_json: [u8], record_json: [u8]) -> Text {
 ```
 
 `estimate_pension` fails with a `Problem` if a row that it needs is missing or repeated, or if an
-entry is from before the birth. `report.explain(scheme, record, estimate)` writes the report.
+entry is from before the birth. `estimate.warnings` is the list of "Check the record" lines, and
+`report.explain(scheme, record, estimate)` writes the report.
 
 `comparison.compare_dates(scheme, record)` gives a `Choice` for each date, whose `outcome` is
 `:paid(pension)` or `:refused(problem)`. `report.when_to_retire(record, choices)` writes them as
@@ -148,10 +170,12 @@ text, and `comparison.choices_json(choices)` as JSON.
 Proved of `estimate_pension`, for every `Scheme` and `Record`:
 
 - It never overflows or crashes.
-- It refuses in these cases and no others, and the reason that it gives is true:
+- It refuses in these cases and no others, and the reason that it gives is true of the list that it
+  names. If a year is given twice in several ways, the reason is the first of them here.
   - A row that it needs from the tables is missing or repeated.
   - A year has two earnings rows.
-  - A year that counts has two expected periods, or both a period and an earnings row.
+  - A year that counts has two expected periods.
+  - A year that counts has both a period and an earnings row.
   - An entry is from before the birth.
 
 And of every estimate that it gives:
@@ -194,6 +218,7 @@ Proved of `compare_dates`:
 - The dates are the record's own and each birthday in `age_factors` up to 9999, each once, earliest
   first, and with the right age.
 - Change and Waiting pays at are as described above.
+- Waiting is only said to pay if the later date pays more a month, so never if it pays nothing.
 
 The proofs start from a `Scheme` and a `Record`, and stop at the `Estimate` or the list of choices.
 They show that the calculation follows this page, and not that this page or the tables follow the
@@ -206,9 +231,11 @@ or a record with a bad one, the program panics,** so check your figures first, o
 Only tested:
 
 - Reading JSON, including that a misspelled, missing or repeated name is refused, and writing it.
-- The report, including its "Check the record" lines. Two reports are compared whole. For generated
-  schemes and lives, the printed figures are read back, added up and redone as on a calculator, and
-  residence is counted again from the record by the rule that's printed.
+- The report. Two reports are compared whole. For generated schemes and lives, the printed figures
+  are read back, added up and redone as on a calculator, and residence is counted again from the
+  record by the rule that's printed.
+- Which "Check the record" lines a record gets, and that the report and the JSON have the same ones.
+  The amounts are proved to be as above whatever the warnings are.
 - How the comparison is printed, as text and as JSON.
 - That adding `round_to` changes nothing in an estimate but the pension and Rounding.
 - That the list of years goes no further than it has to, and that a year which is both too old and

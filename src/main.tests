@@ -125,6 +125,45 @@ test "a year that's given twice is blamed on the list that has it twice" with sc
   })
 }
 
+// A record with earnings rows for these years, ahead of its own.
+fn with_rows(record: Str, years: [Int]) -> Text {
+  rows = years.map(year => "\{\"year\": {year}, \"amount\": 5}, ").join("")
+  record.replace(`"earnings": [`, `"earnings": [` + rows)
+}
+
+test "of several faults, the tables' come first, and then an entry before the birth"
+    with scenarios {
+  faulty = with_rows(record_text, [1991, 1950])
+  (record, reason) = each(
+    (faulty, "the record has an entry in 1950, before the person was born"),
+    (
+      faulty.replace("2022-06", "2021-02"),
+      "there is no row for retirement age 61 in the scheme's age_factors",
+    ),
+    (
+      record_text.replace("1959-03", "1942-03"),
+      "there is no row for birth year 1942 in the scheme's cohorts",
+    ),
+  )
+
+  with_tool(() => {
+    write_file("faults", record)
+    expect run_command("scheme faults") == refused(reason)
+  })
+}
+
+test "of two years that are given twice, the earlier is refused" with scenarios {
+  two_periods = working_text.replace(`"from": 2026`, `"from": 2025`)
+  with_tool(() => {
+    write_file("later", with_rows(two_periods, [2027, 2027]))
+    write_file("earlier", with_rows(two_periods, [1991]))
+    expect run_command("scheme later")
+      == refused("the record has more than one expected period for 2025")
+    expect run_command("scheme earlier")
+      == refused("there is more than one row for 1991 in the record's earnings")
+  })
+}
+
 test "--compare ends the same report with the comparison" with scenarios {
   with_tool(() => {
     report = run_command("scheme working").stdout
@@ -245,6 +284,14 @@ test "a round_to that isn't a whole number from 1 to 1,000 is refused" with scen
   with_tool(() => {
     write_file("bad", sample_rounding_to(step))
     expect run_command("bad record") == refused("in the scheme: \"round_to\": {reason}")
+  })
+}
+
+test "a misspelled round_to is refused" with scenarios {
+  with_tool(() => {
+    write_file("bad", scheme_text.replace(`"name"`, `"round_too": 100, "name"`))
+    expect run_command("bad record")
+      == refused("in the scheme: line 2: round_too isn't allowed here. Did you mean round_to?")
   })
 }
 

@@ -1,7 +1,7 @@
 // The owner's worked cases. Each changes a little in the sample scheme or the sample record.
 import json
 import ./comparison { choices_json, compare_dates }
-import ./estimate { ComponentKind, estimate_pension }
+import ./estimate { ComponentKind, Estimate, estimate_pension }
 import ./fixtures {
   early_record, month, sample_record, sample_rounding_to, sample_scheme, working_record,
 }
@@ -117,6 +117,53 @@ test "an expected period that's mistyped past the earning ages is pointed out, i
   expect mistyped(`2026, "amount": 300000`, `2206, "amount": 0`, working_record) == (25_997, "")
 }
 
+test "a record with every kind of slip gets all seven lines, in order" {
+  scheme = Scheme.from_json(sample_scheme)
+  var record = Record.from_json(sample_record)
+  for year in [1970, 2030] { record.earnings.push(Earnings { year, amount: 1_000 }) }
+  for from in [1970, 2031] {
+    record.caregiving.push(Caregiving { kind: :adult, from, to: from + 1 })
+  }
+
+  record.residence.push(Stay { from: month("2033-01"), to: month("2034-02") })
+  record.expected.push(ExpectedEarnings { from: 2040, amount: 1_000 })
+  warnings: List<Text> = [
+    "Check the record: earnings in 2030 are after retirement.",
+    "Check the record: care in 2032 is after retirement.",
+    "Check the record: a stay from 2033-01 is after retirement.",
+    "Check the record: a stay to 2034-02 ends after retirement.",
+    "Check the record: earnings in 1970 are before the year of turning 13.",
+    "Check the record: care in 1970 is before the year of turning 13.",
+    "Check the record: expected earnings from 2040 are after the year of turning 75.",
+  ]
+
+  estimate = estimate_pension(scheme, record)
+  expect (estimate.monthly, estimate.warnings) == (16_260, warnings)
+  expect report_of(scheme, record).lines()[3..11].join("\n") == warnings.join("\n") + "\n"
+}
+
+test "an estimate that was saved without its warnings and rounding gets the same report" {
+  scheme = Scheme.from_json(sample_scheme)
+  record = Record.from_json(sample_record.replace(`"year": 2015`, `"year": 2051`))
+  warning = "Check the record: earnings in 2051 are after retirement."
+  saved = json.encode(estimate_pension(scheme, record))
+    .replace("\"warnings\":[\"{warning}\"],", "")
+    .replace(`,"rounding":0`, "")
+
+  expect not saved.contains("warnings") and not saved.contains("rounding")
+  text = explain(scheme, record, json.decode_strict<Estimate>(saved))
+  expect text == report_of(scheme, record)
+  expect text.starts_with("Monthly pension: 15 644 kr\n") and text.contains(warning)
+}
+
+test "a mistyped G that's within the limits isn't noticed" {
+  scheme = Scheme.from_json(sample_scheme.replace("35033", "3503"))
+  estimate = estimate_pension(scheme, Record.from_json(sample_record))
+  expect (estimate.monthly, estimate.warnings) == (16_850, [])
+  line = estimate.years[1991 - 1959]
+  expect line.is_best and line.valued.value == 768_038
+}
+
 fn columns(line: Str) -> List<Text> {
   line.split_text("  ").map(cell => "{cell.trim()}").filter(cell => not cell.is_empty())
 }
@@ -172,6 +219,20 @@ test "earlier and later dates are compared with the one on record" {
     "2029-03 | 70 years | 6 | 26 919 | 0 | -400 | 87 years 1 month",
     "2029-06 | 70 years 3 months | 6 | 27 319 | 0 | 0 | as on record",
     "2034-03 | 75 years | 11 | 40 361 | 0 | 13 042 | 85 years",
+  ]
+}
+
+test "a date in January has one more year than the birthday a month before it" {
+  lines = compared(Record {
+    ..Record.from_json(working_record),
+    born: month("1959-12"),
+    retires: month("2027-01"),
+  })
+
+  expect lines[5..8].map(line => line.join(" | ")) == [
+    "2026-12 | 67 years | 3 | 21 709 | 0 | -462 | 71 years",
+    "2027-01 | 67 years 1 month | 4 | 22 171 | 0 | 0 | as on record",
+    "2027-12 | 68 years | 4 | 23 182 | 0 | 1 011 | 88 years 2 months",
   ]
 }
 
@@ -292,4 +353,20 @@ test "the comparison goes by the rounded pensions" {
     "2029-06 | 70 years 3 months | 6 | 27 300 | 0 | 0 | as on record",
     "2034-03 | 75 years | 11 | 40 400 | 0 | 13 100 | 84 years 11 months",
   ]
+}
+
+test "a minimum that's rounded up is the same at every date, so waiting never pays" {
+  record = Record {
+    born: month("1963-05"),
+    retires: month("2030-05"),
+    earnings: [],
+    residence: [Stay { from: month("1963-05") }],
+  }
+
+  lines = compared(record, sample_rounding_to("1000"))
+  expect lines.size == 14 and lines[5][0] == "2030-05"
+  for at, line in lines {
+    expect line[3..6] == ["21 000", "20 200", "0"]
+    expect line[6] == if at == 5 { "as on record" } else { "not by 100" }
+  }
 }

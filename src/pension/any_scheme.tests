@@ -324,7 +324,7 @@ test "a rounded pension is a multiple that meets the minimum, and nothing else c
 
 // Otherwise the tests above could pass on lives that earn next to nothing.
 test "the drawn cases reach each part of the calculation" {
-  cases = List.filled_by(100, seed => {
+  cases = List.filled_by(1_000, seed => {
     var rng = random.new(seed)
     draw_case(edit rng)
   })
@@ -353,7 +353,7 @@ test "the drawn cases reach each part of the calculation" {
     ),
   ]
 
-  expect reached.filter(count => count < 5) == []
+  expect reached.filter(count => count < 50) == []
 }
 
 test "the drawn cases bring each warning, and often don't" {

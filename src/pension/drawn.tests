@@ -6,11 +6,12 @@ import ./all_years { NewFormula }
 import ./best_years { OldFormula }
 import ./record { CareKind, Caregiving, Earnings, ExpectedEarnings, Record, Stay }
 import ./residence { ResidenceRules }
-import ./scheme { AgeFactor, Cohort, Scheme }
+import ./scheme { AgeFactor, Cohort, RoundingStep, Scheme }
 import ./units { Ages, FourPlaces }
 import ./valuation { BaseAmountRow, CareCredit, Valuation }
 
-// No entry in a record is at a higher age than this.
+// No earnings row, care or stay is at a higher age than this, and neither is any age in a scheme.
+// An expected period may start or end much later, where it doesn't count and needs no row.
 const oldest = 90
 
 pub fn between(edit rng: Rng, low: Int, high: Int) -> Int { low + rng.below(high - low + 1) }
@@ -36,7 +37,8 @@ fn ages(edit rng: Rng) -> Ages {
   Ages { from: figure(edit rng, 0, 30), to: figure(edit rng, 30, oldest) }
 }
 
-// G may fall as well as rise. If it's only a few kroner, rounding decides much of the answer.
+// G may fall as well as rise. If it's only a few kroner, rounding decides much of the answer. The
+// valuation year's row ends up first.
 fn valuation(edit rng: Rng, born: Int) -> Valuation {
   low = [1, 50, 100_000, 100_000, 5_000_000][rng.below(5)]
   var base_amounts = List<BaseAmountRow>()
@@ -53,7 +55,13 @@ fn valuation(edit rng: Rng, born: Int) -> Valuation {
 
   rng.shuffle(edit base_amounts)
   rng.shuffle(edit care_credits)
-  Valuation { year: base_amounts[0].year, base_amounts, earning_ages: ages(edit rng), care_credits }
+  Valuation {
+    year: base_amounts[0].year,
+    first_year: if rng.below(2) == 0 { born + figure(edit rng, -5, 60) } else { none },
+    base_amounts,
+    earning_ages: ages(edit rng),
+    care_credits,
+  }
 }
 
 fn old_formula(edit rng: Rng) -> OldFormula {
@@ -70,6 +78,30 @@ fn old_formula(edit rng: Rng) -> OldFormula {
     rate: rate(edit rng),
     upper_rate: rate(edit rng),
   }
+}
+
+fn minimum_year(edit rng: Rng, tables: Valuation) -> Year? {
+  match rng.below(4) {
+    0 => none
+    1 => tables.year
+    else => rng.choice(tables.base_amounts)?.year
+  }
+}
+
+fn residence_rules(edit rng: Rng, tables: Valuation) -> ResidenceRules {
+  full_years = figure(edit rng, 1, 50)
+  ResidenceRules {
+    ages: ages(edit rng),
+    qualifying_years: figure(edit rng, 0, full_years),
+    full_years,
+    full_minimum: figure(edit rng, 0, tables.base_amounts[0].amount),
+    minimum_year: minimum_year(edit rng, tables),
+  }
+}
+
+// With a small step, a pension is often just halfway between two multiples.
+fn round_to(edit rng: Rng) -> RoundingStep? {
+  if rng.below(2) == 0 { figure(edit rng, 1, [10, 1_000][rng.below(2)]) } else { none }
 }
 
 fn scheme(edit rng: Rng, born: Int) -> Scheme {
@@ -89,28 +121,15 @@ fn scheme(edit rng: Rng, born: Int) -> Scheme {
   rng.shuffle(edit cohorts)
   rng.shuffle(edit age_factors)
   tables = valuation(edit rng, born)
-  full_years = figure(edit rng, 1, 50)
   Scheme {
     name: "Drawn figures",
+    round_to: round_to(edit rng),
     valuation: tables,
     old_formula: old_formula(edit rng),
     new_formula: NewFormula { rate: rate(edit rng), ceiling: multiple(edit rng, 12) },
     cohorts,
     age_factors,
-    residence: ResidenceRules {
-      ages: ages(edit rng),
-      qualifying_years: figure(edit rng, 0, full_years),
-      full_years,
-      full_minimum: figure(edit rng, 0, tables.base_amounts[0].amount),
-    },
-  }
-}
-
-fn minimum_year(edit rng: Rng, tables: Valuation) -> Year? {
-  match rng.below(4) {
-    0 => none
-    1 => tables.year
-    else => rng.choice(tables.base_amounts)?.year
+    residence: residence_rules(edit rng, tables),
   }
 }
 
@@ -132,62 +151,58 @@ pub fn draw_stay(edit rng: Rng, born: YearMonth) -> Stay {
   Stay { from, to: if rng.below(4) == 0 { none } else { later(from, figure(edit rng, 0, 240)) } }
 }
 
-fn record(edit rng: Rng, born: YearMonth, tables: Valuation) -> Record {
-  earning_percent = figure(edit rng, 0, 100)
-  var earnings = List<Earnings>()
-  for row in tables.base_amounts {
-    if not (0 <= row.year - born.year <= oldest) or rng.below(100) >= earning_percent { continue }
-    amount = multiple(edit rng, 14).units * row.amount / 10_000
-    earnings.push(Earnings { year: row.year, amount })
-  }
+// The periods don't overlap each other.
+fn expected_periods(edit rng: Rng, born: Int, g: Int) -> List<ExpectedEarnings> {
+  var periods = List<ExpectedEarnings>()
+  if rng.below(2) == 0 { return periods }
 
-  var caregiving = List<Caregiving>(), residence = List<Stay>()
-  for _ in 0..rng.below(5) { caregiving.push(draw_care(edit rng, born)) }
-  for _ in 0..rng.below(5) { residence.push(draw_stay(edit rng, born)) }
-  youngest = if rng.below(8) == 0 { 0 } else { 55 * 12 }
-  retires = later(born, figure(edit rng, youngest, 80 * 12))
-  Record { born, retires, earnings, caregiving, residence }
-}
-
-// The periods don't overlap each other, and take the place of any earnings rows before retirement.
-fn add_expected(edit rng: Rng, edit life: Record, g: Int) {
-  var from = life.born.year + figure(edit rng, 0, 50)
+  var from = born + figure(edit rng, 0, 50)
   for _ in 0..between(edit rng, 1, 8) {
     to = from + figure(edit rng, 0, 12)
     amount = multiple(edit rng, 14).units * g / 10_000
-    life.expected.push(ExpectedEarnings { from, to, amount })
+    periods.push(ExpectedEarnings { from, to, amount })
     from = to + between(edit rng, 1, 3)
   }
 
-  if rng.below(2) == 0 { life.expected[life.expected.size - 1].to = none }
-  rng.shuffle(edit life.expected)
-  life.earnings = life.earnings.filter(
-    row => row.year >= life.retires.year
-      or not life.expected.any(period => covers(period, row.year))
-  )
+  if rng.below(2) == 0 { periods[periods.size - 1].to = none }
+  rng.shuffle(edit periods)
+  periods
 }
 
 pub fn covers(period: ExpectedEarnings, year: Int) -> Bool {
   period.from <= year <= (period.to else 9999)
 }
 
+fn record(edit rng: Rng, born: YearMonth, tables: Valuation) -> Record {
+  youngest = if rng.below(8) == 0 { 0 } else { 55 * 12 }
+  retires = later(born, figure(edit rng, youngest, 80 * 12))
+  expected = expected_periods(edit rng, born.year, tables.base_amounts[0].amount)
+
+  earning_percent = figure(edit rng, 0, 100)
+  var earnings = List<Earnings>()
+  for row in tables.base_amounts {
+    if not (0 <= row.year - born.year <= oldest) or rng.below(100) >= earning_percent { continue }
+
+    // Before retirement, a row that shares its year with a period could get the record refused.
+    if row.year < retires.year and expected.any(period => covers(period, row.year)) { continue }
+    amount = multiple(edit rng, 14).units * row.amount / 10_000
+    earnings.push(Earnings { year: row.year, amount })
+  }
+
+  // Chance alone seldom has care lift a year of expected earnings.
+  var caregiving = List<Caregiving>(), residence = List<Stay>()
+  if expected.first()?.from is some(year) and year - born.year <= oldest and rng.below(2) == 0 {
+    caregiving.push(Caregiving { kind: :adult, from: year, to: year })
+  }
+
+  for _ in 0..rng.below(5) { caregiving.push(draw_care(edit rng, born)) }
+  for _ in 0..rng.below(5) { residence.push(draw_stay(edit rng, born)) }
+  Record { born, retires, earnings, expected, caregiving, residence }
+}
+
 pub fn draw_case(edit rng: Rng) -> (Scheme, Record) {
   born = YearMonth { year: between(edit rng, 1880, 2060), month: between(edit rng, 1, 12) }
-  var drawn = scheme(edit rng, born.year)
-  var life = record(edit rng, born, drawn.valuation)
-  drawn.residence.minimum_year = minimum_year(edit rng, drawn.valuation)
-  if rng.below(2) == 0 {
-    drawn.valuation.first_year = born.year + figure(edit rng, -5, 60)
-  }
-
-  if rng.below(2) == 0 {
-    add_expected(edit rng, edit life, drawn.valuation.base_amounts[0].amount)
-  }
-
-  // With a small step, a pension is often just halfway between two multiples.
-  if rng.below(2) == 0 {
-    drawn.round_to = figure(edit rng, 1, [10, 1_000][rng.below(2)])
-  }
-
+  drawn = scheme(edit rng, born.year)
+  life = record(edit rng, born, drawn.valuation)
   (drawn, life)
 }

@@ -1,9 +1,12 @@
 // Draws a whole scheme and a life under it from a seed. Every figure varies, the valuation year
-// too, and the tables have each row that the life needs.
+// too, and the tables have each row that the life needs. So these cases catch code that's only
+// right for figures like the sample's. A failure shrinks to nothing simpler than a seed, though,
+// and most of the schemes are far from any real one. sample_lives.tests makes up for both.
 import random { Rng }
 import time { Year, YearMonth }
 import ./all_years { NewFormula }
 import ./best_years { OldFormula }
+import ./estimate { estimate_pension }
 import ./record { CareKind, Caregiving, Earnings, ExpectedEarnings, Record, Stay }
 import ./residence { ResidenceRules }
 import ./scheme { AgeFactor, Cohort, RoundingStep, Scheme }
@@ -205,4 +208,38 @@ pub fn draw_case(edit rng: Rng) -> (Scheme, Record) {
   drawn = scheme(edit rng, born.year)
   life = record(edit rng, born, drawn.valuation)
   (drawn, life)
+}
+
+// Otherwise the tests that draw cases could pass on lives that earn next to nothing.
+test "the drawn cases reach each part of the calculation" {
+  cases = List.filled_by(1_000, seed => {
+    var rng = random.new(seed)
+    draw_case(edit rng)
+  })
+
+  made = cases.map(((scheme, record)) => (scheme, estimate_pension(scheme, record)))
+  reached = [
+    made.count(((s, _)) => s.valuation.year < 2025),
+    made.count(((s, _)) => s.valuation.year > 2025),
+    made.count(((_, e)) => e.components.top_up > 0),
+    made.count(((_, e)) => e.components.rounding < 0),
+    made.count(((s, e)) => s.round_to is some(step) and 0 < 2 * e.components.rounding <= step),
+    made.count(((s, e)) => s.round_to is some(step) and 2 * e.components.rounding > step),
+    made.count(((s, e)) => e.working.minimum > s.residence.full_minimum),
+    made.count(((s, e)) => e.working.minimum > 0 and s.residence.minimum_year is none),
+    made.count(((_, e)) => e.components.best_years > 0 and e.components.all_years > 0),
+    made.count(((_, e)) => e.working.resident_months > e.working.credited_months > 0),
+    made.count(((_, e)) => e.working.resident_months > e.working.credited_months == 0),
+    made.count(((s, e)) => e.working.qualifying_years > s.old_formula.full_years),
+    made.count(((s, e)) => 0 < e.working.qualifying_years < s.old_formula.best_years),
+    made.count(((_, e)) => e.years.any(y => y.is_best and y.valued.value > y.valued.revalued)),
+    made.count(((_, e)) => e.years.any(y => y.valued.standing == :too_old)),
+    made.count(((_, e)) => e.years.any(y => y.is_best and y.valued.expected > 0)),
+    made.count(((_, e)) => e.years.any(y => y.valued.value > y.valued.expected > 0)),
+    made.count(
+      ((_, e)) => e.years.any(y => y.valued.standing == :before_scheme and y.valued.gave_care)
+    ),
+  ]
+
+  expect reached.filter(count => count < 50) == []
 }

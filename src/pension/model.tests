@@ -1,178 +1,243 @@
-// Tries whole generated lives against a plain model, and against the harm that must never happen.
+// A plain model of the whole estimate, for any scheme. It follows README.md, reads the fields of a
+// scheme and a record, and calls nothing in the library.
+import random
 import time { YearMonth }
-import ./estimate { Components, Estimate, estimate_pension }
-import ./fixtures { sample_scheme }
-import ./record { CareKind, Caregiving, Earnings, Record, Stay }
+import ./drawn { covers, draw_case }
+import ./estimate { Components, Contribution, Estimate, Working, YearLine, estimate_pension }
+import ./record { Record }
+import ./report { explain }
 import ./scheme { Scheme }
-import ./valuation { BaseAmountRow }
+import ./units { FourPlaces }
+import ./valuation { Standing, ValuedYear }
 
-type BirthYear = Int where 1952 <= it <= 1964
-type MonthOfYear = Int where 0 <= it <= 11
-type MonthsPast62 = Int where 0 <= it <= 156
-type AgeInYears = Int where 0 <= it <= 79
-type AgeInMonths = Int where 0 <= it <= 959
-type Wage = Int where 0 <= it <= 130
+pub fn nearest(a: Int, b: Int) -> Int { (2 * a + b) / (2 * b) }
 
-// A wage is in tenths of that year's G, so that years often tie, and land on the formulas' bounds.
-data Life {
-  born: BirthYear,
-  birth_month: MonthOfYear,
-  retires_at: MonthsPast62,
-  jobs: List<(AgeInYears, AgeInYears, Wage)>,
-  care: List<(CareKind, AgeInYears, AgeInYears)>,
-  stays: List<(AgeInMonths, AgeInMonths?)>,
+fn scaled(amount: Int, factor: FourPlaces) -> Int { nearest(amount * factor.units, 10_000) }
+
+fn serial(month: YearMonth) -> Int { 12 * month.year + month.month - 1 }
+
+pub fn g_in(scheme: Scheme, year: Int) -> Int {
+  scheme.valuation.base_amounts.filter(row => row.year == year)[0].amount
 }
 
-fn base_amount(year: Int) -> Int { 3_000 + 25 * (year - 1950) * (year - 1950) }
-
-// The sample scheme, with base amounts for every year that a Life can have.
-fn wide_scheme() -> Scheme {
-  var scheme = Scheme.from_json(sample_scheme)
-  scheme.valuation.base_amounts =
-    List.filled_by(100, i => BaseAmountRow { year: 1950 + i, amount: base_amount(1950 + i) })
-  scheme
-}
-
-fn is_between(n: Int, a: Int, b: Int) -> Bool { min(a, b) <= n <= max(a, b) }
-
-fn Life.earned(self, age: Int) -> Int {
-  wage = @jobs.filter(job => is_between(age, job.0, job.1)).map(job => job.2).max() else 0
-  wage * base_amount(@born + age) / 10
-}
-
-fn Life.month(self, age_in_months: Int) -> YearMonth {
-  months = @birth_month + age_in_months
-  YearMonth { year: @born + months / 12, month: months % 12 + 1 }
-}
-
-fn Life.record(self) -> Record {
-  Record {
-    born: @month(0),
-    retires: @month(62 * 12 + @retires_at),
-    earnings: List
-      .filled_by(80, age => Earnings { year: @born + age, amount: @earned(age) })
-      .filter(row => row.amount > 0),
-    caregiving: @care.map(((kind, a, b)) => Caregiving {
-      kind,
-      from: @born + min(a, b),
-      to: @born + max(a, b),
-    }),
-    residence: @stays.map(((a, b)) => Stay {
-      from: @month(min(a, b else a)),
-      to: b.map(end => @month(max(a, end))),
-    }),
-  }
-}
-
-fn Life.estimate(self) -> Estimate { estimate_pension(wide_scheme(), @record()) }
-
-// The model follows README.md with the sample scheme's figures, and calls nothing in the library.
-fn nearest(a: Int, b: Int) -> Int { (2 * a + b) / (2 * b) }
-
-const g = base_amount(2025)
-
-fn Life.model_values(self) -> List<Int> {
-  var values = List<Int>()
-  for age in 13..=75 {
-    year = @born + age
-    if year >= @month(62 * 12 + @retires_at).year { break }
-    if year < 1967 { continue }
-    var value = nearest(@earned(age) * g, base_amount(year))
-    for (kind, a, b) in @care {
-      if is_between(age, a, b) and (kind == :child or year >= 1992) {
-        value = max(value, if year < 2010 { 4 * g } else { nearest(9 * g, 2) })
-      }
-    }
-
-    values.push(value)
-  }
-
-  values
-}
-
-fn Life.model_residence(self) -> Int {
-  var lived = Set<Int>()
-  for (a, b) in @stays {
-    for month in 0..62 * 12 + @retires_at {
-      if is_between(month, a, b else 1_000) and 16 <= (@birth_month + month) / 12 <= 66 {
-        lived.add(month)
-      }
-    }
-  }
-
-  if lived.size < 60 { 0 } else { min(lived.size, 480) }
-}
-
-fn model_best_years(values: [Int]) -> Int {
-  qualifying = values.filter(value => value > g).sorted()
-  best = qualifying.last_items(20)
-  if best.is_empty() { return 0 }
-  accrued = best.sum(value => if value <= 6 * g {
-    nearest(42 * (value - g), 100)
+fn model_year(scheme: Scheme, record: Record, year: Int) -> ValuedYear {
+  tables = scheme.valuation
+  earnings = record.earnings.filter(row => row.year == year).sum(row => row.amount)
+  kinds = record.caregiving.filter(care => care.from <= year <= care.to).map(care => care.kind)
+  standing: Standing = if year >= record.retires.year {
+    :retired
+  } else if year < record.born.year + tables.earning_ages.from {
+    :too_young
+  } else if year > record.born.year + tables.earning_ages.to {
+    :too_old
+  } else if year < (tables.first_year else 0) {
+    :before_scheme
   } else {
-    nearest(42 * 5 * g + 14 * (min(value, 12 * g) - 6 * g), 100)
+    :counted
+  }
+
+  listed = ValuedYear { year, standing, earnings, gave_care: kinds.size > 0 }
+  if standing != :counted { return listed }
+  g = g_in(scheme, tables.year)
+  expected = record.expected.filter(period => covers(period, year)).sum(period => period.amount)
+  revalued = if expected > 0 { expected } else { nearest(earnings * g, g_in(scheme, year)) }
+  credits = tables.care_credits.filter(row => kinds.has(row.kind) and row.from <= year <= row.to)
+  care_credit = credits.map(row => scaled(g, row.level)).max() else 0
+  ValuedYear { ..listed, expected, revalued, care_credit, value: max(revalued, care_credit) }
+}
+
+// The year of each month of residence.
+pub fn model_residence(scheme: Scheme, record: Record) -> List<Int> {
+  var lived = Set<Int>()
+  for stay in record.residence {
+    for month in serial(stay.from)..=serial(stay.to else record.retires) { lived.add(month) }
+  }
+
+  ages = scheme.residence.ages
+  months = lived.filter(month => month < serial(record.retires))
+  months.map(month => month / 12).filter(year => ages.from <= year - record.born.year <= ages.to)
+}
+
+fn model_old_accrual(scheme: Scheme, value: Int) -> Int {
+  formula = scheme.old_formula
+  g = g_in(scheme, scheme.valuation.year)
+  bend = scaled(g, formula.bend)
+  lower = min(value, bend) - scaled(g, formula.floor)
+  upper = value.clamp(bend, scaled(g, formula.ceiling)) - bend
+  nearest(lower * formula.rate.units + upper * formula.upper_rate.units, 10_000)
+}
+
+fn model_shares(amount: Int, accruals: [Int]) -> List<Contribution> {
+  whole = max(accruals.sum(), 1)
+  var shares = accruals.map(accrual => Contribution { accrual, monthly: amount * accrual / whole })
+  left = amount - shares.sum(share => share.monthly)
+  order = List.filled_by(accruals.size, i => i).sorted_by(i => -(amount * accruals[i] % whole))
+  for i in order[..left] { shares[i].monthly += 1 }
+  shares
+}
+
+fn model_age_factor(scheme: Scheme, age_in_months: Int) -> FourPlaces {
+  rows = scheme.age_factors.filter(row => row.age >= age_in_months / 12).sorted_by(row => row.age)
+  step = rows[1].factor.units - rows[0].factor.units
+  FourPlaces.units(nearest(12 * rows[0].factor.units + step * (age_in_months % 12), 12))
+}
+
+// Takes the nearest of the multiples on either side that meet the minimum, or the higher in a tie.
+fn model_rounding(scheme: Scheme, amount: Int, minimum: Int) -> Int {
+  step = scheme.round_to else return 0
+  below = amount - amount % step
+  allowed = [below, below + step].filter(paid => paid >= minimum)
+  allowed.sorted_by(paid => ((paid - amount).abs(), -paid))[0] - amount
+}
+
+// Goes through every year that a drawn entry can be in.
+fn model_warnings(scheme: Scheme, record: Record) -> List<Text> {
+  ages = scheme.valuation.earning_ages
+  life = List.filled_by(200, age => record.born.year + age)
+  earned = life.filter(year => record.earnings.any(row => row.year == year and row.amount != 0))
+  cared = life.filter(year => record.caregiving.any(care => care.from <= year <= care.to))
+  starts = record.expected.filter(period => period.amount != 0).map(period => period.from)
+  retired = life.filter(year => year > record.retires.year)
+  childhood = life[..ages.from]
+  old_age = life[ages.to + 1..]
+  stays = record.residence
+  arrived = stays.map(stay => stay.from).sorted().last_where(at => retired.has(at.year))
+  left = stays.filter_map(stay => stay.to).sorted().last_where(at => retired.has(at.year))
+  too_young = "before the year of turning {ages.from}"
+  too_old = "after the year of turning {ages.to}"
+
+  lines: List<Text?> = [
+    retired.last_where(y => earned.has(y)).map(y => "earnings in {y} are after retirement"),
+    retired.last_where(y => cared.has(y)).map(y => "care in {y} is after retirement"),
+    arrived.map(at => "a stay from {at} is after retirement"),
+    left.map(at => "a stay to {at} ends after retirement"),
+    childhood.first_where(y => earned.has(y)).map(y => "earnings in {y} are {too_young}"),
+    childhood.first_where(y => cared.has(y)).map(y => "care in {y} is {too_young}"),
+    old_age.last_where(y => starts.has(y)).map(y => "expected earnings from {y} are {too_old}"),
+  ]
+  lines.filter_map(line => line.map(words => "Check the record: {words}."))
+}
+
+fn model(scheme: Scheme, record: Record) -> Estimate {
+  g = g_in(scheme, scheme.valuation.year)
+  born = record.born.year
+  ends = record.earnings.map(row => row.year) + record.caregiving.map(care => care.to)
+  last = max(ends.max() else 0, record.retires.year)
+  life = List.filled_by(last - born + 1, age => model_year(scheme, record, born + age))
+  cohort = scheme.cohorts.filter(row => row.from <= born <= row.to)[0]
+
+  rules = scheme.residence
+  lived = model_residence(scheme, record)
+  full = 12 * rules.full_years
+  credited_months = if lived.size >= 12 * rules.qualifying_years {
+    min(lived.size, full)
+  } else {
+    0
+  }
+
+  full_minimum = if rules.minimum_year is some(year) {
+    nearest(rules.full_minimum * g, g_in(scheme, year))
+  } else {
+    rules.full_minimum
+  }
+
+  minimum = (full_minimum * credited_months + full - 1) / full
+
+  formula = scheme.old_formula
+  basic_monthly = nearest(scaled(g, formula.basic_pension) * credited_months, 12 * full)
+  qualifying = life.filter(each => each.value > scaled(g, formula.floor))
+  best = copy qualifying.sorted_by(each => -each.value).first_items(formula.best_years)
+  old_accruals =
+    life.map(each => if best.has(each) { model_old_accrual(scheme, each.value) } else { 0 })
+  best_years_monthly = nearest(
+    old_accruals.sum() * min(qualifying.size, formula.full_years),
+    max(best.size, 1) * formula.full_years * 12,
+  )
+
+  ceiling = scaled(g, scheme.new_formula.ceiling)
+  new_accruals = life.map(each => scaled(min(each.value, ceiling), scheme.new_formula.rate))
+  all_years_monthly = nearest(new_accruals.sum() * 10_000, cohort.divisor.units * 12)
+
+  basic_pension = scaled(basic_monthly, 1 - cohort.new_share)
+  best_years = scaled(best_years_monthly, 1 - cohort.new_share)
+  all_years = scaled(all_years_monthly, cohort.new_share)
+  blended = basic_pension + best_years + all_years
+  age_in_months = serial(record.retires) - serial(record.born)
+  age_factor = model_age_factor(scheme, age_in_months)
+  adjusted = scaled(blended, age_factor)
+  top_up = max(minimum - adjusted, 0)
+  rounding = model_rounding(scheme, adjusted + top_up, minimum)
+
+  from_best = model_shares(best_years, old_accruals)
+  from_all = model_shares(all_years, new_accruals)
+  Estimate {
+    monthly: adjusted + top_up + rounding,
+    warnings: model_warnings(scheme, record),
+    components: Components {
+      basic_pension,
+      best_years,
+      all_years,
+      age_adjustment: adjusted - blended,
+      top_up,
+      rounding,
+    },
+    working: Working {
+      base_amount: g,
+      resident_months: lived.size,
+      credited_months,
+      basic_monthly,
+      qualifying_years: qualifying.size,
+      best_years_monthly,
+      balance: new_accruals.sum(),
+      divisor: cohort.divisor,
+      all_years_monthly,
+      new_share: cohort.new_share,
+      blended,
+      age_in_months,
+      age_factor,
+      adjusted,
+      minimum,
+    },
+    years: List.filled_by(life.size, age => YearLine {
+      valued: life[age],
+      resident_months: lived.count(year => year == born + age),
+      is_best: best.has(life[age]),
+      best_years: from_best[age],
+      all_years: from_all[age],
+    }),
+  }
+}
+
+test "every figure of an estimate matches the model, under any scheme" (seed: Int) {
+  var rng = random.new(seed)
+  (scheme, record) = draw_case(edit rng)
+  expect estimate_pension(scheme, record) == model(scheme, record)
+}
+
+test "the report points out just the entries that the model does, under any scheme" (seed: Int) {
+  var rng = random.new(seed)
+  (scheme, record) = draw_case(edit rng)
+  report = explain(scheme, record, estimate_pension(scheme, record))
+  (heading, _) = report.cut_text("\n\n")
+  expect heading.lines()[3..].map(line => "{line}") == model_warnings(scheme, record)
+}
+
+test "the drawn cases bring each warning, and often don't" {
+  (entry, when) = each(
+    ("earnings in", "after"),
+    ("care in", "after"),
+    ("a stay from", "after"),
+    ("a stay to", "after"),
+    ("earnings in", "before"),
+    ("care in", "before"),
+    ("expected earnings from", "after"),
+  )
+
+  warned = List.filled_by(200, seed => {
+    var rng = random.new(seed)
+    (scheme, record) = draw_case(edit rng)
+    model_warnings(scheme, record).any(line => line.contains(entry) and line.contains(when))
   })
 
-  nearest(accrued * min(qualifying.size, 40), best.size * 480)
-}
-
-test "an estimate matches the model, to the krone" (life: Life) {
-  values = life.model_values()
-  months = life.model_residence()
-  tenths = (life.born - 1953).clamp(0, 10)
-  divisor = if tenths == 0 { 145 } else if tenths == 10 { 161 } else { 149 + tenths }
-  balance = values.sum(value => nearest(181 * min(value, nearest(71 * g, 10)), 1_000))
-  basic = nearest(nearest(g * months, 480 * 12) * (10 - tenths), 10)
-  best = nearest(model_best_years(values) * (10 - tenths), 10)
-  all = nearest(nearest(balance * 10, divisor * 12) * tenths, 10)
-
-  percents = [80, 83, 87, 91, 95, 100, 105, 111, 118, 125, 133, 142, 153, 165]
-  var twelfths = 12 * percents[0]
-  for month in 0..life.retires_at { twelfths += percents[month / 12 + 1] - percents[month / 12] }
-  adjusted = nearest((basic + best + all) * nearest(100 * twelfths, 12), 10_000)
-  top_up = max((20_200 * months + 479) / 480 - adjusted, 0)
-
-  estimate = life.estimate()
-  expect estimate.monthly == adjusted + top_up
-  expect estimate.components == Components {
-    basic_pension: basic,
-    best_years: best,
-    all_years: all,
-    age_adjustment: adjusted - basic - best - all,
-    top_up,
-  }
-}
-
-test "more care never lowers a year or the pension" (
-  life: Life,
-  care: (CareKind, AgeInYears, AgeInYears),
-) {
-  without = life.estimate()
-  with_care = Life { ..life, care: life.care + [care] }.estimate()
-  expect with_care.monthly >= without.monthly
-  for age, line in without.years {
-    expect with_care.years[age].valued.value >= line.valued.value
-  }
-}
-
-test "more earnings or residence never lower the pension" (
-  life: Life,
-  job: (AgeInYears, AgeInYears, Wage),
-  stay: (AgeInMonths, AgeInMonths?),
-) {
-  monthly = life.estimate().monthly
-  expect Life { ..life, jobs: life.jobs + [job] }.estimate().monthly >= monthly
-  expect Life { ..life, stays: life.stays + [stay] }.estimate().monthly >= monthly
-}
-
-test "the order of a record doesn't matter, nor do stays or care that are repeated" (life: Life) {
-  record = life.record()
-  untidy = Record {
-    ..record,
-    earnings: record.earnings.reversed(),
-    caregiving: record.caregiving.reversed() + record.caregiving,
-    residence: record.residence.reversed() + record.residence,
-  }
-
-  expect estimate_pension(wide_scheme(), untidy) == life.estimate()
+  expect 5 <= warned.count(is_warned => is_warned) <= 180
 }

@@ -1,6 +1,6 @@
-import ./fixtures { round_old_formula }
+import ./fixtures { toy_old_formula }
 
-fn calculate(values: [Kroner]) -> BestYears { round_old_formula().calculate(values, 100_000) }
+fn calculate(values: [Kroner]) -> BestYears { toy_old_formula().calculate(values, 100_000) }
 
 test "the highest years are chosen, wherever they come" {
   expect calculate([200_000, 500_000, 0, 300_000, 400_000]) == BestYears {

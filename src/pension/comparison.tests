@@ -1,6 +1,6 @@
 import random
 import ./drawn { draw_case }
-import ./fixtures { month, person, round_scheme }
+import ./fixtures { month, person, toy_scheme }
 import ./scheme { AgeFactor, Cohort }
 
 fn catches_up(earlier: (Size, Kroner), later: (Size, Kroner)) -> Size? {
@@ -33,7 +33,7 @@ test "the largest pensions are compared exactly" {
 }
 
 fn with_ages(ages: [Int]) -> Scheme {
-  Scheme { ..round_scheme(), age_factors: ages.map(age => AgeFactor { age, factor: 1 }) }
+  Scheme { ..toy_scheme(), age_factors: ages.map(age => AgeFactor { age, factor: 1 }) }
 }
 
 test "each date comes once and in order, and a repeated age is refused by itself" {
@@ -49,7 +49,7 @@ test "the comparison is refused if the record's own date is" {
 }
 
 test "dates past 9999 are left out" {
-  var scheme = round_scheme()
+  var scheme = toy_scheme()
   scheme.cohorts.push(Cohort { from: 9936, to: 9936, new_share: 1, divisor: 20 })
   record = Record { born: month("9936-12"), retires: month("9999-01"), earnings: [], residence: [] }
   expect compare_dates(scheme, record).map(choice => "{choice.retires}")

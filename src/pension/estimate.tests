@@ -1,4 +1,4 @@
-import ./fixtures { month, person, round_scheme }
+import ./fixtures { month, person, toy_scheme }
 import ./record { Stay }
 import ./scheme { RoundingStep }
 import ./valuation { BaseAmountRow }
@@ -11,7 +11,7 @@ fn worker() -> Record {
 
 // The components, and then the monthly pension.
 fn amounts(record: Record, round_to: RoundingStep? = none) -> List<Int> {
-  estimate = estimate_pension(Scheme { ..round_scheme(), round_to }, record)
+  estimate = estimate_pension(Scheme { ..toy_scheme(), round_to }, record)
   var listed: List<Int> = ComponentKind.all.map(kind => estimate.components.amount_of(kind))
   listed.push(estimate.monthly)
   listed
@@ -55,7 +55,7 @@ test "a pension that's topped up is never rounded down" {
 // The worker's 23,100 needs no top-up.
 test "a pension is rounded down as far as the minimum, and no further" {
   (minimum, monthly) = each((22_999, 23_000), (23_000, 23_000), (23_001, 24_000), (23_100, 24_000))
-  var scheme = Scheme { ..round_scheme(), round_to: 1_000 }
+  var scheme = Scheme { ..toy_scheme(), round_to: 1_000 }
   scheme.residence.full_minimum = minimum
   estimate = estimate_pension(scheme, worker())
   expect (estimate.monthly, estimate.components.top_up) == (monthly, 0)
@@ -65,7 +65,7 @@ test "a pension is rounded down as far as the minimum, and no further" {
 // the full residence.
 test "the minimum is revalued to the nearest krone, and then cut and rounded up" {
   (year, minimum) = each((2020, 4_001), (2000, 2_001), (1980, 1_000))
-  var scheme = round_scheme()
+  var scheme = toy_scheme()
   scheme.residence.full_minimum = 16_001
   scheme.residence.minimum_year = 2025
   scheme.valuation.year = year
@@ -74,7 +74,7 @@ test "the minimum is revalued to the nearest krone, and then cut and rounded up"
 }
 
 test "G in the minimum's year has to be there once, even if there's no minimum to pay" {
-  var scheme = round_scheme()
+  var scheme = toy_scheme()
   scheme.residence.full_minimum = each(0, 16_000)
   scheme.valuation.base_amounts.push(BaseAmountRow { year: 2029, amount: 1 })
   record = each(worker(), Record { ..person([]), residence: [] })
@@ -86,14 +86,14 @@ test "G in the minimum's year has to be there once, even if there's no minimum t
 }
 
 test "each year shows what it adds to the monthly amount" {
-  years = estimate_pension(round_scheme(), worker()).years
+  years = estimate_pension(toy_scheme(), worker()).years
   paying = years.filter(line => line.best_years.monthly + line.all_years.monthly > 0)
   expect paying.map(line => (line.valued.year, line.best_years.monthly, line.all_years.monthly))
     == [(1985, 7_500, 150), (1995, 7_500, 150), (2005, 0, 150), (2015, 0, 150)]
 }
 
 test "an estimate's JSON can be read without its warnings" {
-  estimate = estimate_pension(round_scheme(), worker())
+  estimate = estimate_pension(toy_scheme(), worker())
   saved = json.encode(estimate).replace(`"warnings":[],`, "")
   expect not saved.contains("warnings")
   expect json.decode_strict<Estimate>(saved) == estimate

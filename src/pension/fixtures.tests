@@ -1,4 +1,5 @@
-// Round figures for the tests, so that their answers can be worked out by hand.
+// What the tests start from. The toy scheme has easy figures, so that its answers can be worked out
+// by hand. The sample scheme and the two records are the files in examples.
 import time { YearMonth }
 import ./all_years { NewFormula }
 import ./best_years { OldFormula }
@@ -21,7 +22,7 @@ pub fn person(earnings: [(Int, Int)]) -> Record {
 }
 
 // G is 25,000 from 1970, 50,000 from 1990 and 100,000 from 2010.
-pub fn round_valuation() -> Valuation {
+pub fn toy_valuation() -> Valuation {
   Valuation {
     year: 2025,
     base_amounts: List.filled_by(60, i => BaseAmountRow {
@@ -37,7 +38,7 @@ pub fn round_valuation() -> Valuation {
   }
 }
 
-pub fn round_old_formula() -> OldFormula {
+pub fn toy_old_formula() -> OldFormula {
   OldFormula {
     basic_pension: 1.2,
     best_years: 2,
@@ -50,7 +51,7 @@ pub fn round_old_formula() -> OldFormula {
   }
 }
 
-pub fn round_residence() -> ResidenceRules {
+pub fn toy_residence() -> ResidenceRules {
   ResidenceRules {
     ages: Ages { from: 16, to: 66 },
     qualifying_years: 5,
@@ -60,11 +61,11 @@ pub fn round_residence() -> ResidenceRules {
 }
 
 // The age factor is 1 at 67, and moves by 0.05 a year from 62 to 70.
-pub fn round_scheme() -> Scheme {
+pub fn toy_scheme() -> Scheme {
   Scheme {
     name: "Round figures",
-    valuation: round_valuation(),
-    old_formula: round_old_formula(),
+    valuation: toy_valuation(),
+    old_formula: toy_old_formula(),
     new_formula: NewFormula { rate: 0.18, ceiling: 7 },
     cohorts: [
       Cohort { from: 1943, to: 1953, new_share: 0, divisor: 12 },
@@ -75,7 +76,7 @@ pub fn round_scheme() -> Scheme {
       age: 62 + i,
       factor: FourPlaces.units(7_500 + 500 * i),
     }),
-    residence: round_residence(),
+    residence: toy_residence(),
   }
 }
 

@@ -1,7 +1,7 @@
 import random
 import ./drawn { draw_case }
 import ./estimate { estimate_pension }
-import ./fixtures { month, person, round_scheme, sample_scheme }
+import ./fixtures { month, person, toy_scheme, sample_scheme }
 import ./record { Caregiving, ExpectedEarnings, Record, Stay }
 import ./scheme { AgeFactor }
 
@@ -24,7 +24,7 @@ test "a year that earns nothing says why" {
     caregiving: [Caregiving { kind: :adult, from: 2030, to: 2030 }],
   }
 
-  text = report(round_scheme(), record)
+  text = report(toy_scheme(), record)
   expect line_for(text, 1969) == "no line"
   expect line_for(text, 1970) == "1970 - 500 - - - - - - - too young to earn"
   expect line_for(text, 2028) == "2028 - 900 - - - - - - - retired, so earns nothing"
@@ -41,14 +41,14 @@ test "a year is listed for expected earnings alone, if they're above 0" {
     residence: [],
   }
 
-  text = report(round_scheme(), record)
+  text = report(toy_scheme(), record)
   expect line_for(text, 2024) == "2024 - - 1 - 1 - - - - expected earnings"
   expect line_for(text, each(2023, 2025)) == "no line"
   expect not text.contains("Check the record")
 }
 
 test "an empty record is explained too" {
-  text = report(round_scheme(), Record { ..person([]), residence: [] })
+  text = report(toy_scheme(), Record { ..person([]), residence: [] })
   expect text.starts_with("Monthly pension: 0 kr\n")
   expect text.contains("no year is above 1 G")
   expect text.ends_with("No earnings or care are on record, and no residence counts.\n")
@@ -63,14 +63,14 @@ test "a stay that's cut short by the scheme's ages is explained" {
     residence: [Stay { from: month("2020-12") }],
   }
 
-  text = report(round_scheme(), record)
+  text = report(toy_scheme(), record)
   expect text.contains("from the year of turning 16 to the year of turning 66")
   expect text.contains("Counted residence is 4 years 1 month.")
 }
 
 test "a record whose stays don't count isn't called empty" {
   childhood = Stay { from: month("1958-04"), to: month("1972-12") }
-  text = report(round_scheme(), Record { ..person([]), residence: [childhood] })
+  text = report(toy_scheme(), Record { ..person([]), residence: [childhood] })
   expect text.lines().last() == "No earnings or care are on record, and no residence counts."
 }
 
@@ -83,7 +83,7 @@ test "the basic pension shows the whole kroner that it starts from" {
 }
 
 test "a pension that the minimum keeps from being rounded down says so" {
-  text = report(Scheme { ..round_scheme(), round_to: 300 }, person([]))
+  text = report(Scheme { ..toy_scheme(), round_to: 300 }, person([]))
   expect text.contains(" 200  16 000 up to the next 300, since the nearest is below the minimum\n")
 }
 
@@ -103,7 +103,7 @@ test "each kind of entry after retirement gets one line, for its latest" {
     ],
   }
 
-  expect report(round_scheme(), record).lines()[2..8] == [
+  expect report(toy_scheme(), record).lines()[2..8] == [
     "Amounts are in kroner of 2025, when G is 100 000.",
     "Check the record: earnings in 2031 are after retirement.",
     "Check the record: care in 2033 is after retirement.",
@@ -122,7 +122,7 @@ test "an entry is only pointed out from the calendar year after retirement" {
     residence: [Stay { from: at, to: at }, Stay { from: at }],
   }
 
-  expect report(round_scheme(), record).count("Check the record") == lines
+  expect report(toy_scheme(), record).count("Check the record") == lines
 }
 
 // The person turns 13 in 1971, and 69 in 2027.
@@ -143,7 +143,7 @@ test "each kind of entry outside the earning ages gets one line, for its furthes
     ],
   }
 
-  expect report(round_scheme(), record).lines()[3..7] == [
+  expect report(toy_scheme(), record).lines()[3..7] == [
     "Check the record: earnings in 1965 are before the year of turning 13.",
     "Check the record: care in 1962 is before the year of turning 13.",
     "Check the record: expected earnings from 2031 are after the year of turning 69.",
@@ -152,7 +152,7 @@ test "each kind of entry outside the earning ages gets one line, for its furthes
 }
 
 test "a scheme's name can't forge a line or control the terminal" {
-  text = report(Scheme { ..round_scheme(), name: "a\nb\u{1b}" }, person([]))
+  text = report(Scheme { ..toy_scheme(), name: "a\nb\u{1b}" }, person([]))
   expect text.lines()[1] == "a\u{fffd}b\u{fffd}"
 }
 
@@ -167,7 +167,7 @@ test "a long life on low pay is explained" {
     caregiving: [Caregiving { kind: :child, from: 2001, to: 2001 }],
   }
 
-  var scheme = round_scheme()
+  var scheme = toy_scheme()
   scheme.old_formula.full_years = 40
   scheme.residence.full_minimum = 25_000
   scheme.age_factors.push(AgeFactor { age: 71, factor: 1.2 })

@@ -1,7 +1,7 @@
-import ./fixtures { month, person, round_residence }
+import ./fixtures { month, person, toy_residence }
 import ./record { Stay }
 
-fn months_in(record: Record, year: Year) -> Int { round_residence().months_in(record, year) }
+fn months_in(record: Record, year: Year) -> Int { toy_residence().months_in(record, year) }
 
 test "stays that overlap count each month once" {
   stays = [("1990-05", "1991-02"), ("1990-03", "1990-08"), ("1990-03", "1990-03")]
@@ -23,7 +23,7 @@ test "residence stops counting at retirement" {
 }
 
 test "the minimum grows from the qualifying time to the full time, and is rounded up" {
-  rules = round_residence()
+  rules = toy_residence()
   expect rules.minimum(each(0, 59), 16_000) == 0
   expect rules.minimum(60, 16_000) == 2_000
   expect rules.minimum(61, 16_000) == 2_034
@@ -31,5 +31,5 @@ test "the minimum grows from the qualifying time to the full time, and is rounde
 }
 
 test "the largest revalued minimum is cut without overflow" {
-  expect round_residence().minimum(479, 1_000_000_000_000_000_000) == 997_916_666_666_666_667
+  expect toy_residence().minimum(479, 1_000_000_000_000_000_000) == 997_916_666_666_666_667
 }

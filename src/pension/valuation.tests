@@ -1,9 +1,9 @@
-import ./fixtures { month, person, round_valuation }
+import ./fixtures { month, person, toy_valuation }
 import ./problem { Problem }
 import ./record { Caregiving, ExpectedEarnings }
 
 fn valued(record: Record, year: Int) -> ValuedYear {
-  round_valuation().value_life(record)[year - record.born.year]
+  toy_valuation().value_life(record)[year - record.born.year]
 }
 
 test "earnings grow with the base amount, in whatever order they're given" {
@@ -32,7 +32,7 @@ test "a year that's given twice, or is before the birth, is refused" {
 }
 
 test "a base amount that's needed has to be there exactly once" {
-  var tables = round_valuation()
+  var tables = toy_valuation()
   tables.base_amounts.retain(row => row.year != 1980)
   tables.base_amounts.push(BaseAmountRow { year: 1981, amount: 1 })
   expect tables.value_life(person([(1980, 5)])) fails Problem.missing(:base_amount(1980))
@@ -70,14 +70,14 @@ test "a year of care needs exactly one credit" {
     :care_credit(:adult, 1991)
   )
 
-  var tables = round_valuation()
+  var tables = toy_valuation()
   tables.care_credits.push(CareCredit { kind: :child, from: 2009, to: 2009, level: 1 })
   expect tables.value_life(carer([], [(:child, 2008, 2010)])) fails Problem.repeated(
     :care_credit(:child, 2009)
   )
 }
 
-fn begun_in(first_year: Year) -> Valuation { Valuation { ..round_valuation(), first_year } }
+fn begun_in(first_year: Year) -> Valuation { Valuation { ..toy_valuation(), first_year } }
 
 test "a year is only called before the scheme if it would otherwise count" {
   life = begun_in(2040).value_life(Record { ..person([]), retires: month("2030-01") })
@@ -111,7 +111,7 @@ fn expecting(earnings: [(Int, Int)], periods: [(Year, Year?, Income)]) -> Record
 }
 
 test "expected earnings are a year's revalued earnings, and need no G" {
-  tables = Valuation { ..round_valuation(), base_amounts: [] }
+  tables = Valuation { ..toy_valuation(), base_amounts: [] }
   life = tables.value_life(expecting([], [(1980, 1981, 7)]))
   expect life.filter(each => each.value > 0) == [1980, 1981].map(year => ValuedYear {
     year,
@@ -144,7 +144,7 @@ test "a counted year with two periods, or a period and a row, is refused even if
 }
 
 fn refusal_of(record: Record) -> Text {
-  _ = round_valuation().value_life(record) catch problem { return "{problem}" }
+  _ = toy_valuation().value_life(record) catch problem { return "{problem}" }
   "accepted"
 }
 

@@ -3,11 +3,11 @@ import random
 import server/scenarios { CommandResult, run_command, start_command, write_file }
 import ./pension/drawn { draw_case }
 import ./pension/estimate { Estimate }
-import ./pension/fixtures { early_record, sample_rounding_to }
+import ./pension/fixtures {
+  early_record, sample_record, sample_rounding_to, sample_scheme, working_record,
+}
+import ./pension/helpers { warnings_in }
 
-const scheme_text: Str = embed "../examples/scheme.json"
-const record_text: Str = embed "../examples/record.json"
-const working_text: Str = embed "../examples/still_working.json"
 const report_text: Str = embed "../examples/report.txt"
 const comparison_text: Str = embed "../examples/comparison.txt"
 
@@ -15,7 +15,7 @@ fn with_tool(scene: fn()) {
   scenarios.run(
     main,
     autostart: false,
-    files: [("scheme", scheme_text), ("record", record_text), ("working", working_text)],
+    files: [("scheme", sample_scheme), ("record", sample_record), ("working", working_record)],
     scene,
   )
 }
@@ -31,7 +31,7 @@ test "the sample is explained" with scenarios {
 }
 
 test "--json prints the whole estimate" with scenarios {
-  expected = estimate_pension(Scheme.from_json(scheme_text), Record.from_json(record_text))
+  expected = estimate_pension(Scheme.from_json(sample_scheme), Record.from_json(sample_record))
   with_tool(() => {
     expect json.decode_strict<Estimate>(run_command("--json scheme record").stdout) == expected
   })
@@ -45,7 +45,7 @@ fn warned_as_json(files: Str) -> (Int, List<Text>) {
 
 test "--json warns of a mistyped year, and has an empty list if there's none" with scenarios {
   with_tool(() => {
-    write_file("slip", record_text.replace(`"year": 2015`, `"year": 2051`))
+    write_file("slip", sample_record.replace(`"year": 2015`, `"year": 2051`))
     expect warned_as_json("scheme slip")
       == (15_644, ["Check the record: earnings in 2051 are after retirement."])
     expect warned_as_json("scheme record") == (16_260, [])
@@ -54,7 +54,7 @@ test "--json warns of a mistyped year, and has an empty list if there's none" wi
 }
 
 test "four slips bring the same four lines in the report and in JSON" with scenarios {
-  slips = working_text
+  slips = working_record
     .replace(`"from": 1993`, `"from": 1963`)
     .replace(`"year": 2013`, `"year": 1971`)
     .replace(`"year": 2015`, `"year": 2051`)
@@ -71,8 +71,7 @@ test "four slips bring the same four lines in the report and in JSON" with scena
     write_file("slips", slips)
     expect warned_as_json("scheme slips") == (33_299, warnings)
     report = run_command("scheme slips" + each("", " --compare")).stdout
-    (heading, _) = report.cut_text("\n\n")
-    expect heading.lines()[3..].join("\n") == warnings.join("\n")
+    expect warnings_in(report) == warnings
   })
 }
 
@@ -83,9 +82,7 @@ test "--json warns of just what the report does, under any scheme" (seed: Int) w
     write_file("tables", json.encode(scheme))
     write_file("life", json.encode(record))
     (_, warnings) = warned_as_json("tables life")
-    report = run_command("tables life").stdout
-    expect warnings
-      == report.lines().filter(line => line.contains("Check the record")).map(line => "{line}")
+    expect warnings == warnings_in(run_command("tables life").stdout)
   })
 }
 
@@ -103,15 +100,15 @@ test "--json gives the expected earnings that each year used" with scenarios {
 
 test "a year with both recorded and expected earnings is refused" with scenarios {
   with_tool(() => {
-    write_file("both", working_text.replace("153700}", `153700}, {"year": 2024, "amount": 0}`))
+    write_file("both", working_record.replace("153700}", `153700}, {"year": 2024, "amount": 0}`))
     expect run_command("scheme both" + each("", " --compare", " --compare --json"))
       == refused("the record has both an earnings row and an expected period for 2024")
   })
 }
 
 test "a year that's given twice is blamed on the list that has it twice" with scenarios {
-  two_periods = working_text.replace(`"from": 2026`, `"from": 2025`)
-  row_and_period = working_text.replace(`"from": 2023`, `"from": 2022`)
+  two_periods = working_record.replace(`"from": 2026`, `"from": 2025`)
+  row_and_period = working_record.replace(`"from": 2023`, `"from": 2022`)
   two_rows = row_and_period.replace("153700}", `153700}, {"year": 2022, "amount": 5}`)
   (record, reason) = each(
     (two_periods, "the record has more than one expected period for 2025"),
@@ -133,7 +130,7 @@ fn with_rows(record: Str, years: [Int]) -> Text {
 
 test "of several faults, the tables' come first, and then an entry before the birth"
     with scenarios {
-  faulty = with_rows(record_text, [1991, 1950])
+  faulty = with_rows(sample_record, [1991, 1950])
   (record, reason) = each(
     (faulty, "the record has an entry in 1950, before the person was born"),
     (
@@ -141,7 +138,7 @@ test "of several faults, the tables' come first, and then an entry before the bi
       "there is no row for retirement age 61 in the scheme's age_factors",
     ),
     (
-      record_text.replace("1959-03", "1942-03"),
+      sample_record.replace("1959-03", "1942-03"),
       "there is no row for birth year 1942 in the scheme's cohorts",
     ),
   )
@@ -153,7 +150,7 @@ test "of several faults, the tables' come first, and then an entry before the bi
 }
 
 test "of two years that are given twice, the earlier is refused" with scenarios {
-  two_periods = working_text.replace(`"from": 2026`, `"from": 2025`)
+  two_periods = working_record.replace(`"from": 2026`, `"from": 2025`)
   with_tool(() => {
     write_file("later", with_rows(two_periods, [2027, 2027]))
     write_file("earlier", with_rows(two_periods, [1991]))
@@ -196,7 +193,7 @@ test "another date that's refused is a line of the comparison, and no error" wit
   with_tool(() => {
     write_file(
       "overlap",
-      record_text.replace(`"born"`, `"expected": [{"from": 2022, "amount": 500000}], "born"`),
+      sample_record.replace(`"born"`, `"expected": [{"from": 2022, "amount": 500000}], "born"`),
     )
 
     expect run_command("scheme overlap --compare").exit_code == 0
@@ -213,10 +210,10 @@ test "another date that's refused is a line of the comparison, and no error" wit
 
 test "input that's refused prints the reason and no estimate" with scenarios {
   with_tool(() => {
-    write_file("twice", record_text.replace(`"year": 1992`, `"year": 1991`))
-    write_file("early", record_text.replace("2022-06", "2021-02"))
-    write_file("pet", record_text.replace("adult", "pet"))
-    write_file("percent", scheme_text.replace("0.181", "18.1"))
+    write_file("twice", sample_record.replace(`"year": 1992`, `"year": 1991`))
+    write_file("early", sample_record.replace("2022-06", "2021-02"))
+    write_file("pet", sample_record.replace("adult", "pet"))
+    write_file("percent", sample_scheme.replace("0.181", "18.1"))
     expect run_command("scheme twice")
       == refused("there is more than one row for 1991 in the record's earnings")
     expect run_command("scheme early")
@@ -230,7 +227,7 @@ test "input that's refused prints the reason and no estimate" with scenarios {
 
 test "a minimum in kroner of a year with no G is refused" with scenarios {
   with_tool(() => {
-    write_file("ahead", scheme_text.replace(`"minimum_year": 2025`, `"minimum_year": 2026`))
+    write_file("ahead", sample_scheme.replace(`"minimum_year": 2025`, `"minimum_year": 2026`))
     expect run_command("ahead record")
       == refused("there is no row for 2026 in the scheme's base_amounts")
   })
@@ -239,8 +236,8 @@ test "a minimum in kroner of a year with no G is refused" with scenarios {
 test "years that the tables lack are refused unless they're before first_year" with scenarios {
   with_tool(() => {
     write_file("early", early_record)
-    write_file("no_limit", scheme_text.replace(`"first_year": 1967,`, ""))
-    write_file("sooner", scheme_text.replace(`"first_year": 1967`, `"first_year": 1966`))
+    write_file("no_limit", sample_scheme.replace(`"first_year": 1967,`, ""))
+    write_file("sooner", sample_scheme.replace(`"first_year": 1967`, `"first_year": 1966`))
 
     // They're 1959 to 1966, since the person was too young before that.
     expect run_command("--json scheme early").stdout.count(`"standing": "before_scheme"`) == 8
@@ -289,7 +286,7 @@ test "a round_to that isn't a whole number from 1 to 1,000 is refused" with scen
 
 test "a misspelled round_to is refused" with scenarios {
   with_tool(() => {
-    write_file("bad", scheme_text.replace(`"name"`, `"round_too": 100, "name"`))
+    write_file("bad", sample_scheme.replace(`"name"`, `"round_too": 100, "name"`))
     expect run_command("bad record")
       == refused("in the scheme: line 2: round_too isn't allowed here. Did you mean round_to?")
   })

@@ -1,6 +1,6 @@
 import ./fixtures { month, person, toy_scheme }
+import ./helpers { amounts }
 import ./record { Stay }
-import ./scheme { RoundingStep }
 import ./valuation { BaseAmountRow }
 
 // Four years that are each worth 600,000 earn 20,000 a month from the best years, and a balance of
@@ -9,47 +9,47 @@ fn worker() -> Record {
   person([(1985, 150_000), (1995, 300_000), (2005, 300_000), (2015, 600_000)])
 }
 
-// The components, and then the monthly pension.
-fn amounts(record: Record, round_to: RoundingStep? = none) -> List<Int> {
-  estimate = estimate_pension(Scheme { ..toy_scheme(), round_to }, record)
-  var listed: List<Int> = ComponentKind.all.map(kind => estimate.components.amount_of(kind))
-  listed.push(estimate.monthly)
-  listed
-}
-
 test "the birth year decides the blend" {
   older = Record { ..worker(), born: month("1953-12"), retires: month("2020-12") }
   younger = Record { ..worker(), born: month("1963-01"), retires: month("2030-01"), residence: [] }
-  expect amounts(older) == [10_000, 20_000, 0, 0, 0, 0, 30_000]
-  expect amounts(worker()) == [7_500, 15_000, 600, 0, 0, 0, 23_100]
-  expect amounts(younger) == [0, 0, 1_800, 0, 0, 0, 1_800]
+  expect amounts(toy_scheme(), older) == [10_000, 20_000, 0, 0, 0, 0, 30_000]
+  expect amounts(toy_scheme(), worker()) == [7_500, 15_000, 600, 0, 0, 0, 23_100]
+  expect amounts(toy_scheme(), younger) == [0, 0, 1_800, 0, 0, 0, 1_800]
 }
 
 test "retiring early lowers the pension, and retiring late raises it" {
-  expect amounts(Record { ..worker(), retires: month("2020-04") })
+  expect amounts(toy_scheme(), Record { ..worker(), retires: month("2020-04") })
     == [7_500, 15_000, 600, -5_775, 0, 0, 17_325]
-  expect amounts(Record { ..worker(), retires: month("2027-04") })
+  expect amounts(toy_scheme(), Record { ..worker(), retires: month("2027-04") })
     == [7_500, 15_000, 600, 2_310, 0, 0, 25_410]
 }
 
 test "the top-up reaches the minimum, even after early retirement" {
-  expect amounts(person([])) == [7_500, 0, 0, 0, 8_500, 0, 16_000]
-  expect amounts(Record { ..person([]), retires: month("2020-04") })
+  expect amounts(toy_scheme(), person([])) == [7_500, 0, 0, 0, 8_500, 0, 16_000]
+  expect amounts(toy_scheme(), Record { ..person([]), retires: month("2020-04") })
     == [7_500, 0, 0, -1_875, 10_375, 0, 16_000]
 }
 
 test "short residence earns part of the minimum, or none" {
-  expect amounts(Record { ..person([]), residence: [Stay { from: month("2015-01") }] })
-    == [1_875, 0, 0, 0, 2_125, 0, 4_000]
-  expect amounts(Record { ..person([]), residence: [Stay { from: month("2020-02") }] })
-    == [0, 0, 0, 0, 0, 0, 0]
+  expect amounts(toy_scheme(), Record {
+    ..person([]),
+    residence: [Stay { from: month("2015-01") }],
+  }) == [1_875, 0, 0, 0, 2_125, 0, 4_000]
+
+  expect amounts(toy_scheme(), Record {
+    ..person([]),
+    residence: [Stay { from: month("2020-02") }],
+  }) == [0, 0, 0, 0, 0, 0, 0]
 }
 
 // The minimum is 16,000. The nearest multiple of 300 is 15,900, and of 700 it's 16,100.
 test "a pension that's topped up is never rounded down" {
-  expect amounts(person([]), round_to: 300) == [7_500, 0, 0, 0, 8_500, 200, 16_200]
-  expect amounts(person([]), round_to: 700) == [7_500, 0, 0, 0, 8_500, 100, 16_100]
-  expect amounts(person([]), round_to: 1_000) == [7_500, 0, 0, 0, 8_500, 0, 16_000]
+  expect amounts(Scheme { ..toy_scheme(), round_to: 300 }, person([]))
+    == [7_500, 0, 0, 0, 8_500, 200, 16_200]
+  expect amounts(Scheme { ..toy_scheme(), round_to: 700 }, person([]))
+    == [7_500, 0, 0, 0, 8_500, 100, 16_100]
+  expect amounts(Scheme { ..toy_scheme(), round_to: 1_000 }, person([]))
+    == [7_500, 0, 0, 0, 8_500, 0, 16_000]
 }
 
 // The worker's 23,100 needs no top-up.

@@ -80,12 +80,21 @@ pub fn toy_scheme() -> Scheme {
   }
 }
 
-pub const sample_scheme: [u8] = embed "../../examples/scheme.json"
-pub const sample_record: [u8] = embed "../../examples/record.json"
-pub const working_record: [u8] = embed "../../examples/still_working.json"
+pub const sample_scheme: Str = embed "../../examples/scheme.json"
+pub const sample_record: Str = embed "../../examples/record.json"
+pub const working_record: Str = embed "../../examples/still_working.json"
+
+// Reads the sample scheme, with `wrong` typed for `right`.
+pub fn mistyped_scheme(right: Str, wrong: Str) -> Scheme {
+  Scheme.from_json(sample_scheme.replace(right, wrong))
+}
+
+pub fn mistyped_record(right: Str, wrong: Str, source: Str = sample_record) -> Record {
+  Record.from_json(source.replace(right, wrong))
+}
 
 // The sample scheme, with this JSON as its `round_to`.
-pub fn sample_rounding_to(step: Str) -> List<u8> {
+pub fn sample_rounding_to(step: Str) -> Text {
   sample_scheme.replace(`"name"`, "\"round_to\": {step}, \"name\"")
 }
 
@@ -101,8 +110,8 @@ pub const early_record: Str = """
   """
 
 // One copy of the JSON for each name in it, with an x added to that name alone.
-pub fn misspellings(source: [u8]) -> List<(Text, Text)> {
-  parts = source.utf8_lossy().split_text(`":`).map(part => "{part}")
+pub fn misspellings(source: Str) -> List<(Text, Text)> {
+  parts = source.split_text(`":`).map(part => "{part}")
   List.filled_by(parts.size - 1, at => {
     (_, name) = parts[at].cut_last('"')
     ("{name else ""}", parts[..=at].join(`":`) + `x":` + parts[at + 1..].join(`":`))

@@ -4,8 +4,8 @@ import random
 import time { YearMonth }
 import ./drawn { covers, draw_case }
 import ./estimate { Components, Contribution, Estimate, Working, YearLine, estimate_pension }
+import ./helpers { report_of, warnings_in }
 import ./record { Record }
-import ./report { explain }
 import ./scheme { Scheme }
 import ./units { FourPlaces }
 import ./valuation { Standing, ValuedYear }
@@ -217,9 +217,7 @@ test "every figure of an estimate matches the model, under any scheme" (seed: In
 test "the report points out just the entries that the model does, under any scheme" (seed: Int) {
   var rng = random.new(seed)
   (scheme, record) = draw_case(edit rng)
-  report = explain(scheme, record, estimate_pension(scheme, record))
-  (heading, _) = report.cut_text("\n\n")
-  expect heading.lines()[3..].map(line => "{line}") == model_warnings(scheme, record)
+  expect warnings_in(report_of(scheme, record)) == model_warnings(scheme, record)
 }
 
 test "the drawn cases bring each warning, and often don't" {

@@ -1,11 +1,5 @@
-import ./fixtures { misspellings, month, person, sample_record, working_record }
-
-fn refusal_of(source: [u8]) -> Text {
-  _ = Record.from_json(source) catch e { return "{e}" }
-  "accepted"
-}
-
-fn refusal(right: Str, wrong: Str) -> Text { refusal_of(sample_record.replace(right, wrong)) }
+import ./fixtures { misspellings, mistyped_record, month, person, sample_record, working_record }
+import ./helpers { refusal_of }
 
 test "a record is read, with a stay that hasn't ended" {
   expect Record.from_json(sample_record).residence
@@ -13,17 +7,15 @@ test "a record is read, with a stay that hasn't ended" {
 }
 
 test "a mistake in a record is refused, with its place" {
-  expect refusal("caregiving", "caregivng")
+  expect refusal_of(() => mistyped_record("caregiving", "caregivng"))
     == "line 5: caregivng isn't allowed here. Did you mean caregiving?"
-  expect refusal("21000", each("-1", "100000000001"))
+  expect refusal_of(() => mistyped_record("21000", each("-1", "100000000001")))
     == `"earnings[0].amount": must be 0 to 100000000000`
-  expect refusal("1994-12", "1991-07") == "\"residence[0]\": `from` is after `to`"
-  expect refusal(`"to": 1994`, `"to": 1992`) == "\"caregiving[0]\": `from` is after `to`"
-  expect refusal("2022-06", "1922-06") == "`retires` is before `born`"
-}
-
-fn period_refusal(right: Str, wrong: Str) -> Text {
-  refusal_of(working_record.replace(right, wrong))
+  expect refusal_of(() => mistyped_record("1994-12", "1991-07"))
+    == "\"residence[0]\": `from` is after `to`"
+  expect refusal_of(() => mistyped_record(`"to": 1994`, `"to": 1992`))
+    == "\"caregiving[0]\": `from` is after `to`"
+  expect refusal_of(() => mistyped_record("2022-06", "1922-06")) == "`retires` is before `born`"
 }
 
 test "an expected period is read, and may have no end" {
@@ -36,11 +28,13 @@ test "an expected period is read, and may have no end" {
 }
 
 test "an expected period has the limits of earnings, and can't be backward" {
-  expect period_refusal("600000", each("0", "100000000000")) == "accepted"
-  expect period_refusal("600000", each("-1", "100000000001"))
+  expect refusal_of(() => mistyped_record("600000", each("0", "100000000000"), working_record))
+    == "accepted"
+  expect refusal_of(() => mistyped_record("600000", each("-1", "100000000001"), working_record))
     == `"expected[0].amount": must be 0 to 100000000000`
-  expect period_refusal(`"to": 2025`, `"to": 2023`) == "accepted"
-  expect period_refusal(`"to": 2025`, `"to": 2022`) == "\"expected[0]\": `from` is after `to`"
+  expect refusal_of(() => mistyped_record(`"to": 2025`, `"to": 2023`, working_record)) == "accepted"
+  expect refusal_of(() => mistyped_record(`"to": 2025`, `"to": 2022`, working_record))
+    == "\"expected[0]\": `from` is after `to`"
 }
 
 test "a stay or care from before the birth is refused" {
@@ -58,7 +52,7 @@ test "a stay or care from before the birth is refused" {
 
 test "every name in a record is refused if it's misspelled" {
   for (name, source) in misspellings(working_record) {
-    expect refusal_of(source).contains("{name}x isn't allowed here")
+    expect refusal_of(() => Record.from_json(source)).contains("{name}x isn't allowed here")
   }
 }
 
@@ -71,7 +65,10 @@ test "only caregiving, expected, and the end of a stay or an expected period hav
 }
 
 test "a figure that's given twice, or in part of a krone, is refused" {
-  expect refusal("21000", `21000, "amount": 5`) == `"earnings[0].amount": appears twice`
-  expect refusal(`"born"`, `"earnings": [], "born"`) == `"earnings": appears twice`
-  expect refusal("21000", "21000.5") == `"earnings[0].amount": must be a whole number`
+  expect refusal_of(() => mistyped_record("21000", `21000, "amount": 5`))
+    == `"earnings[0].amount": appears twice`
+  expect refusal_of(() => mistyped_record(`"born"`, `"earnings": [], "born"`))
+    == `"earnings": appears twice`
+  expect refusal_of(() => mistyped_record("21000", "21000.5"))
+    == `"earnings[0].amount": must be a whole number`
 }

@@ -2,14 +2,11 @@ import random
 import ./drawn { draw_case }
 import ./estimate { estimate_pension }
 import ./fixtures { month, person, toy_scheme, sample_scheme }
+import ./helpers { report_of, warnings_in }
 import ./record { Caregiving, ExpectedEarnings, Record, Stay }
 import ./scheme { AgeFactor }
 
 const long_life_report: Str = embed "long_life_report.txt"
-
-fn report(scheme: Scheme, record: Record) -> Text {
-  explain(scheme, record, estimate_pension(scheme, record))
-}
 
 // The line for a year, without its padding.
 fn line_for(text: Str, year: Int) -> Text {
@@ -24,7 +21,7 @@ test "a year that earns nothing says why" {
     caregiving: [Caregiving { kind: :adult, from: 2030, to: 2030 }],
   }
 
-  text = report(toy_scheme(), record)
+  text = report_of(toy_scheme(), record)
   expect line_for(text, 1969) == "no line"
   expect line_for(text, 1970) == "1970 - 500 - - - - - - - too young to earn"
   expect line_for(text, 2028) == "2028 - 900 - - - - - - - retired, so earns nothing"
@@ -41,14 +38,14 @@ test "a year is listed for expected earnings alone, if they're above 0" {
     residence: [],
   }
 
-  text = report(toy_scheme(), record)
+  text = report_of(toy_scheme(), record)
   expect line_for(text, 2024) == "2024 - - 1 - 1 - - - - expected earnings"
   expect line_for(text, each(2023, 2025)) == "no line"
   expect not text.contains("Check the record")
 }
 
 test "an empty record is explained too" {
-  text = report(toy_scheme(), Record { ..person([]), residence: [] })
+  text = report_of(toy_scheme(), Record { ..person([]), residence: [] })
   expect text.starts_with("Monthly pension: 0 kr\n")
   expect text.contains("no year is above 1 G")
   expect text.ends_with("No earnings or care are on record, and no residence counts.\n")
@@ -63,14 +60,14 @@ test "a stay that's cut short by the scheme's ages is explained" {
     residence: [Stay { from: month("2020-12") }],
   }
 
-  text = report(toy_scheme(), record)
+  text = report_of(toy_scheme(), record)
   expect text.contains("from the year of turning 16 to the year of turning 66")
   expect text.contains("Counted residence is 4 years 1 month.")
 }
 
 test "a record whose stays don't count isn't called empty" {
   childhood = Stay { from: month("1958-04"), to: month("1972-12") }
-  text = report(toy_scheme(), Record { ..person([]), residence: [childhood] })
+  text = report_of(toy_scheme(), Record { ..person([]), residence: [childhood] })
   expect text.lines().last() == "No earnings or care are on record, and no residence counts."
 }
 
@@ -78,12 +75,12 @@ test "a record whose stays don't count isn't called empty" {
 test "the basic pension shows the whole kroner that it starts from" {
   var scheme = Scheme.from_json(sample_scheme)
   scheme.old_formula.basic_pension = 0.9
-  text = report(scheme, Record { ..person([]), residence: [Stay { from: month("1999-09") }] })
+  text = report_of(scheme, Record { ..person([]), residence: [Stay { from: month("1999-09") }] })
   expect text.contains("6 085  115 304 (0.9 G) × 304/480 months of residence ÷ 12\n")
 }
 
 test "a pension that the minimum keeps from being rounded down says so" {
-  text = report(Scheme { ..toy_scheme(), round_to: 300 }, person([]))
+  text = report_of(Scheme { ..toy_scheme(), round_to: 300 }, person([]))
   expect text.contains(" 200  16 000 up to the next 300, since the nearest is below the minimum\n")
 }
 
@@ -103,13 +100,13 @@ test "each kind of entry after retirement gets one line, for its latest" {
     ],
   }
 
-  expect report(toy_scheme(), record).lines()[2..8] == [
-    "Amounts are in kroner of 2025, when G is 100 000.",
+  text = report_of(toy_scheme(), record)
+  expect text.lines()[2] == "Amounts are in kroner of 2025, when G is 100 000."
+  expect warnings_in(text) == [
     "Check the record: earnings in 2031 are after retirement.",
     "Check the record: care in 2033 is after retirement.",
     "Check the record: a stay from 2027-03 is after retirement.",
     "Check the record: a stay to 2035-02 ends after retirement.",
-    "",
   ]
 }
 
@@ -122,7 +119,7 @@ test "an entry is only pointed out from the calendar year after retirement" {
     residence: [Stay { from: at, to: at }, Stay { from: at }],
   }
 
-  expect report(toy_scheme(), record).count("Check the record") == lines
+  expect warnings_in(report_of(toy_scheme(), record)).size == lines
 }
 
 // The person turns 13 in 1971, and 69 in 2027.
@@ -143,16 +140,15 @@ test "each kind of entry outside the earning ages gets one line, for its furthes
     ],
   }
 
-  expect report(toy_scheme(), record).lines()[3..7] == [
+  expect warnings_in(report_of(toy_scheme(), record)) == [
     "Check the record: earnings in 1965 are before the year of turning 13.",
     "Check the record: care in 1962 is before the year of turning 13.",
     "Check the record: expected earnings from 2031 are after the year of turning 69.",
-    "",
   ]
 }
 
 test "a scheme's name can't forge a line or control the terminal" {
-  text = report(Scheme { ..toy_scheme(), name: "a\nb\u{1b}" }, person([]))
+  text = report_of(Scheme { ..toy_scheme(), name: "a\nb\u{1b}" }, person([]))
   expect text.lines()[1] == "a\u{fffd}b\u{fffd}"
 }
 
@@ -171,7 +167,7 @@ test "a long life on low pay is explained" {
   scheme.old_formula.full_years = 40
   scheme.residence.full_minimum = 25_000
   scheme.age_factors.push(AgeFactor { age: 71, factor: 1.2 })
-  expect report(scheme, record) == long_life_report
+  expect report_of(scheme, record) == long_life_report
 }
 
 // The numbers in a line, in order. One space between digits sets thousands apart, and a dash by
@@ -221,7 +217,7 @@ fn quotient(above: [FourPlaces], below: [FourPlaces]) -> FourPlaces {
 fn drawn_report(seed: Int) -> (Scheme, Estimate, Text) {
   var rng = random.new(seed)
   (scheme, record) = draw_case(edit rng)
-  (scheme, estimate_pension(scheme, record), report(scheme, record))
+  (scheme, estimate_pension(scheme, record), report_of(scheme, record))
 }
 
 test "the printed components add up, and can be redone on a calculator" (seed: Int) {
@@ -389,7 +385,7 @@ test "the printed years add up to the printed totals, and each says how it count
 test "each month of a stay is counted, or left out by a rule that's printed" (seed: Int) {
   var rng = random.new(seed)
   (scheme, record) = draw_case(edit rng)
-  text = report(scheme, record)
+  text = report_of(scheme, record)
   [youngest, oldest] = printed(text, "FORMULAS", "Residence counts") else {
     panic("the report doesn't say which months count")
   }

@@ -1,24 +1,16 @@
 // The owner's worked cases. Each changes a little in the sample scheme or the sample record.
 import json
 import ./comparison { choices_json, compare_dates }
-import ./estimate { ComponentKind, Estimate, estimate_pension }
+import ./estimate { Estimate, estimate_pension }
 import ./fixtures {
-  early_record, month, sample_record, sample_rounding_to, sample_scheme, working_record,
+  early_record, mistyped_record, mistyped_scheme, month, sample_record, sample_rounding_to,
+  sample_scheme, working_record,
 }
+import ./helpers { amounts, report_of, warnings_in }
 import ./record { Caregiving, Earnings, ExpectedEarnings, Record, Stay }
 import ./report { explain, when_to_retire }
 import ./scheme { Scheme }
 import ./valuation { BaseAmountRow }
-
-// The components, and then the monthly pension.
-fn amounts(scheme: Scheme, record: Record) -> List<Int> {
-  estimate = estimate_pension(scheme, record)
-  ComponentKind.all.map(kind => estimate.components.amount_of(kind)) + [estimate.monthly]
-}
-
-fn report_of(scheme: Scheme, record: Record) -> Text {
-  explain(scheme, record, estimate_pension(scheme, record))
-}
 
 test "an earlier valuation year brings no top-up that isn't due" {
   var scheme = Scheme.from_json(sample_scheme)
@@ -73,13 +65,11 @@ test "years before the scheme began are listed, and count only as residence" {
   ]
 }
 
-// The monthly pension, and the report's lines from the fourth to the first blank one.
-fn mistyped(right: Str, wrong: Str, record_json: [u8] = sample_record) -> (Int, Text) {
+// The monthly pension, and the report's warnings.
+fn mistyped(right: Str, wrong: Str, source: Str = sample_record) -> (Int, Text) {
   scheme = Scheme.from_json(sample_scheme)
-  record = Record.from_json(record_json.replace(right, wrong))
-  text = report_of(scheme, record)
-  (heading, _) = text.cut_text("\n\n")
-  (estimate_pension(scheme, record).monthly, heading.lines()[3..].join("\n"))
+  record = mistyped_record(right, wrong, source)
+  (estimate_pension(scheme, record).monthly, warnings_in(report_of(scheme, record)).join("\n"))
 }
 
 test "a year that's mistyped into the future is pointed out" {
@@ -139,12 +129,12 @@ test "a record with every kind of slip gets all seven lines, in order" {
 
   estimate = estimate_pension(scheme, record)
   expect (estimate.monthly, estimate.warnings) == (16_260, warnings)
-  expect report_of(scheme, record).lines()[3..11].join("\n") == warnings.join("\n") + "\n"
+  expect warnings_in(report_of(scheme, record)) == warnings
 }
 
 test "an estimate that was saved without its warnings and rounding gets the same report" {
   scheme = Scheme.from_json(sample_scheme)
-  record = Record.from_json(sample_record.replace(`"year": 2015`, `"year": 2051`))
+  record = mistyped_record(`"year": 2015`, `"year": 2051`)
   warning = "Check the record: earnings in 2051 are after retirement."
   saved = json.encode(estimate_pension(scheme, record))
     .replace("\"warnings\":[\"{warning}\"],", "")
@@ -153,11 +143,11 @@ test "an estimate that was saved without its warnings and rounding gets the same
   expect not saved.contains("warnings") and not saved.contains("rounding")
   text = explain(scheme, record, json.decode_strict<Estimate>(saved))
   expect text == report_of(scheme, record)
-  expect text.starts_with("Monthly pension: 15 644 kr\n") and text.contains(warning)
+  expect text.starts_with("Monthly pension: 15 644 kr\n") and warnings_in(text) == [warning]
 }
 
 test "a mistyped G that's within the limits isn't noticed" {
-  scheme = Scheme.from_json(sample_scheme.replace("35033", "3503"))
+  scheme = mistyped_scheme("35033", "3503")
   estimate = estimate_pension(scheme, Record.from_json(sample_record))
   expect (estimate.monthly, estimate.warnings) == (16_850, [])
   line = estimate.years[1991 - 1959]
@@ -205,7 +195,7 @@ test "care lifts expected earnings like any others" {
 }
 
 // The cells of each line of the comparison, below its heading and its columns' names.
-fn compared(record: Record, scheme_json: [u8] = sample_scheme) -> List<List<Text>> {
+fn compared(record: Record, scheme_json: Str = sample_scheme) -> List<List<Text>> {
   text = when_to_retire(record, compare_dates(Scheme.from_json(scheme_json), record))
   text.lines()[2..].map(line => columns(line))
 }

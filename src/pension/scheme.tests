@@ -1,4 +1,5 @@
-import ./fixtures { misspellings, toy_scheme, sample_scheme }
+import ./fixtures { misspellings, mistyped_scheme, toy_scheme, sample_scheme }
+import ./helpers { refusal_of }
 import ./problem { Problem }
 
 test "a birth year finds its cohort" {
@@ -29,34 +30,28 @@ test "an age outside the table is refused" {
   expect toy_scheme().age_factor(70 * 12 + 1) fails Problem.missing(:age_factor(71))
 }
 
-fn refusal_of(source: [u8]) -> Text {
-  _ = Scheme.from_json(source) catch e { return "{e}" }
-  "accepted"
-}
-
-fn refusal(right: Str, wrong: Str) -> Text { refusal_of(sample_scheme.replace(right, wrong)) }
-
 test "a scheme is read exactly" {
   expect Scheme.from_json(sample_scheme).new_formula == NewFormula { rate: 0.181, ceiling: 7.1 }
 }
 
 test "a mistake in a scheme is refused, with its place" {
-  expect refusal("0.181", "18.1") == `"new_formula.rate": must be 0 to 1`
-  expect refusal(`"bend": 6`, `"bend": 13`)
+  expect refusal_of(() => mistyped_scheme("0.181", "18.1")) == `"new_formula.rate": must be 0 to 1`
+  expect refusal_of(() => mistyped_scheme(`"bend": 6`, `"bend": 13`))
     == "\"old_formula\": `bend` isn't between `floor` and `ceiling`"
-  expect refusal(`"best_years": 20`, `"best_years": 41`)
+  expect refusal_of(() => mistyped_scheme(`"best_years": 20`, `"best_years": 41`))
     == "\"old_formula\": `best_years` is above `full_years`"
 }
 
 test "a misspelled end doesn't make a care credit apply for ever" {
-  expect refusal(`"to": 1991`, `"too": 1991`)
+  expect refusal_of(() => mistyped_scheme(`"to": 1991`, `"too": 1991`))
     == `"valuation.care_credits[2]": line 10: too isn't allowed here. Did you mean to?`
-  expect refusal(`"to": 1991`, `"to": null`) == `"valuation.care_credits[2].to": is null`
+  expect refusal_of(() => mistyped_scheme(`"to": 1991`, `"to": null`))
+    == `"valuation.care_credits[2].to": is null`
 }
 
 test "every name in a scheme is refused if it's misspelled" {
   for (name, source) in misspellings(sample_scheme) {
-    expect refusal_of(source).contains("{name}x isn't allowed here")
+    expect refusal_of(() => Scheme.from_json(source)).contains("{name}x isn't allowed here")
   }
 }
 
@@ -70,18 +65,21 @@ test "nothing in a scheme has a default but the end of a care credit and two yea
 }
 
 test "a figure that's given twice, or too finely, is refused" {
-  expect refusal("0.181", `0.181, "rate": 0.2`) == `"new_formula.rate": appears twice`
-  expect refusal("0.181", "0.18151")
+  expect refusal_of(() => mistyped_scheme("0.181", `0.181, "rate": 0.2`))
+    == `"new_formula.rate": appears twice`
+  expect refusal_of(() => mistyped_scheme("0.181", "0.18151"))
     == `"new_formula.rate": must have at most 4 digits after the point`
 }
 
 test "a range that's backward is refused" {
-  expect refusal(`"from": 13`, `"from": 76`) == "\"valuation.earning_ages\": `from` is above `to`"
-  expect refusal(`"from": 1943`, `"from": 1954`) == "\"cohorts[0]\": `from` is after `to`"
-  expect refusal(`"to": 1991`, `"to": 1966`)
+  expect refusal_of(() => mistyped_scheme(`"from": 13`, `"from": 76`))
+    == "\"valuation.earning_ages\": `from` is above `to`"
+  expect refusal_of(() => mistyped_scheme(`"from": 1943`, `"from": 1954`))
+    == "\"cohorts[0]\": `from` is after `to`"
+  expect refusal_of(() => mistyped_scheme(`"to": 1991`, `"to": 1966`))
     == "\"valuation.care_credits[2]\": `from` is after `to`"
-  expect refusal(`"floor": 1`, `"floor": 7`)
+  expect refusal_of(() => mistyped_scheme(`"floor": 1`, `"floor": 7`))
     == "\"old_formula\": `bend` isn't between `floor` and `ceiling`"
-  expect refusal(`"qualifying_years": 5`, `"qualifying_years": 41`)
+  expect refusal_of(() => mistyped_scheme(`"qualifying_years": 5`, `"qualifying_years": 41`))
     == "\"residence\": `qualifying_years` is above `full_years`"
 }

@@ -1,4 +1,5 @@
 import ./fixtures { month, person, toy_valuation }
+import ./helpers { refusal_of }
 import ./problem { Problem }
 import ./record { Caregiving, ExpectedEarnings }
 
@@ -143,16 +144,11 @@ test "a counted year with two periods, or a period and a row, is refused even if
   expect valued(row_and_period, 1990) fails Problem.recorded_and_expected(1990)
 }
 
-fn refusal_of(record: Record) -> Text {
-  _ = toy_valuation().value_life(record) catch problem { return "{problem}" }
-  "accepted"
-}
-
 // The claims stop at the Problem, so this reads its words. 1990 counts, and 2025 doesn't.
 test "a refusal's words are true of the rows and periods that the year has" {
   (year, rows, periods) = (each(1990, 2025), each(0..=3), each(0..=3))
   record = expecting(List.filled(rows, (year, 5)), List.filled(periods, (year, none, 7)))
-  reason = refusal_of(record)
+  reason = refusal_of(() => toy_valuation().value_life(record))
   expect reason == match (year, rows, periods) {
     (_, 2..=3, _) => "there is more than one row for {year} in the record's earnings"
     (1990, _, 2..=3) => "the record has more than one expected period for 1990"

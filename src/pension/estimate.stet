@@ -1,6 +1,6 @@
 // The library's entry point: puts the formulas together into a monthly pension that explains
 // itself.
-part proof_of_more
+part estimate_types, specs/estimate, specs/two_records
 
 import json { Json }
 import time { Year }
@@ -13,155 +13,6 @@ import ./scheme { Factor, Scheme }
 import ./units { Accrual, BaseAmount, Kroner, Rate, divide, in_kroner, nearest, scaled, times }
 import ./valuation { Valuation, ValuedYear }
 import ./warnings { warnings_for }
-
-pub type ComponentKind = basic_pension | best_years | all_years | age_adjustment | top_up | rounding
-
-// Kroner a month. Only the age adjustment and the rounding can be negative.
-pub data Components {
-  basic_pension: Kroner,
-  best_years: Kroner,
-  all_years: Kroner,
-  age_adjustment: Int,
-  top_up: Kroner,
-  rounding: Int = 0,
-}
-
-pub fn Components.amount_of(self, kind: ComponentKind) -> Int {
-  match kind {
-    :basic_pension => @basic_pension
-    :best_years => @best_years
-    :all_years => @all_years
-    :age_adjustment => @age_adjustment
-    :top_up => @top_up
-    :rounding => @rounding
-  }
-}
-
-// The figures between the years and the components. The three monthly amounts are what the formulas
-// give in full, before they're blended.
-pub data Working {
-  base_amount: BaseAmount,
-  resident_months: Size,
-  credited_months: Size,
-  basic_monthly: Kroner,
-  qualifying_years: Size,
-  best_years_monthly: Kroner,
-  balance: Kroner,
-  divisor: Divisor,
-  all_years_monthly: Kroner,
-  new_share: Rate,
-  blended: Kroner,
-  age_in_months: Size,
-  age_factor: Factor,
-  adjusted: Kroner,
-  minimum: Kroner,
-}
-
-// What a year earned under one formula, and its share of that formula's component, in kroner a
-// month.
-pub data Contribution { accrual: Accrual, monthly: Kroner }
-
-pub data YearLine {
-  valued: ValuedYear,
-  resident_months: MonthCount,
-  is_best: Bool,
-  best_years: Contribution,
-  all_years: Contribution,
-}
-
-// `warnings` are the report's "Check the record" lines. `years` has a line for each year from the
-// birth on. Its `resident_months`, and those in `working`, are only the months that count.
-pub data Estimate {
-  monthly: Kroner,
-  warnings: List<Text> = [],
-  components: Components,
-  working: Working,
-  years: List<YearLine>,
-}
-
-pub Estimate is Json
-
-// The next five say what each step of the calculation gives, as README.md does.
-pub spec fn Estimate.follows_old_formula(self, scheme: Scheme) -> Bool {
-  formula = scheme.old_formula
-  accrued = @years.sum(line => line.best_years.accrual)
-  @working.best_years_monthly == formula.pays(accrued, @working.qualifying_years)
-    and every line in @years {
-      line.best_years.accrual
-        == if line.is_best { formula.accrues(line.valued.value, @working.base_amount) } else { 0 }
-    }
-}
-
-pub spec fn Estimate.follows_new_formula(self, scheme: Scheme) -> Bool {
-  @working.balance == @years.sum(line => line.all_years.accrual)
-    and @working.all_years_monthly
-      == nearest(@working.balance * 10_000, 12 * @working.divisor.units)
-    and every line in @years {
-      line.all_years.accrual == scheme.new_formula.accrues(line.valued.value, @working.base_amount)
-    }
-}
-
-pub spec fn Working.follows_residence(self, scheme: Scheme) -> Bool {
-  rules = scheme.residence
-  full_basic = scaled(@base_amount, scheme.old_formula.basic_pension)
-  @credited_months == rules.credits(@resident_months)
-    and @basic_monthly == nearest(full_basic * @credited_months, 12 * rules.full_years * 12)
-    and scheme.meets_minimum(@minimum, @resident_months)
-    and (@minimum == 0 or not scheme.meets_minimum(@minimum - 1, @resident_months))
-}
-
-pub spec fn Estimate.follows_blend(self, scheme: Scheme, record: Record) -> Bool {
-  cohort = scheme.cohort_of(record.born.year) else return false
-  old_units = 10_000 - cohort.new_share.units
-  @working.new_share == cohort.new_share
-    and @working.divisor == cohort.divisor
-    and @components.basic_pension == nearest(@working.basic_monthly * old_units, 10_000)
-    and @components.best_years == nearest(@working.best_years_monthly * old_units, 10_000)
-    and @components.all_years == scaled(@working.all_years_monthly, cohort.new_share)
-    and @working.blended
-      == @components.basic_pension + @components.best_years + @components.all_years
-}
-
-pub spec fn Estimate.follows_age_and_minimum(self, scheme: Scheme, record: Record) -> Bool {
-  unrounded = max(@working.adjusted, @working.minimum)
-  @working.age_in_months == ordinal(record.retires) - ordinal(record.born)
-    and @working.age_factor.units == scheme.factor_units(@working.age_in_months)
-    and @working.adjusted == scaled(@working.blended, @working.age_factor)
-    and @components.age_adjustment == @working.adjusted - @working.blended
-    and @components.top_up == unrounded - @working.adjusted
-    and @monthly == scheme.due_after_rounding(unrounded, @working.minimum)
-}
-
-// A share is within a krone of its exact part of the amount.
-pub spec fn Contribution.is_fair_part(self, amount: Int, accrued: Int) -> Bool {
-  if accrued == 0 { return @monthly == 0 }
-  -accrued < @monthly * accrued - amount * @accrual < accrued
-}
-
-type WholeKroner = Decimal(0)
-
-// Divides an amount among the years in proportion to their accruals, without losing a krone.
-fn share_out(amount: Kroner, accruals: [Accrual]) -> List<Contribution> {
-  require amount == 0 or accruals.sum() > 0
-  claim result.size == accruals.size
-  claim result.sum(each => each.monthly) == amount
-  claim every i, each in result {
-    each.accrual == accruals[i] and (each.accrual > 0 or each.monthly == 0)
-  }
-
-  claim every each in result { each.is_fair_part(amount, accruals.sum()) }
-
-  if amount == 0 {
-    return accruals.map(accrual => Contribution { accrual, monthly: 0 })
-  }
-
-  shares =
-    WholeKroner.units(amount).split_by_weights(accruals) else panic("some accrual is positive")
-  List.filled_by(accruals.size, i => Contribution {
-    accrual: accruals[i],
-    monthly: shares[i].units,
-  })
-}
 
 // Fails with a Problem if a figure that it needs is missing or given twice.
 pub fn estimate_pension(scheme: Scheme, record: Record) -> Estimate {
@@ -366,54 +217,27 @@ pub fn estimate_pension(scheme: Scheme, record: Record) -> Estimate {
   }
 }
 
-// Adding care, earnings, expected earnings or residence to a record never lowers the pension, or
-// any year's value.
-pub proof fn more_never_lowers_the_pension(scheme: Scheme, less: Record, more: Record) {
-  require more.includes(less)
-  claim if estimate_pension(scheme, less) returns before {
-    if estimate_pension(scheme, more) returns after {
-      after.monthly >= before.monthly and every age, line in before.years {
-        line.valued.value <= (after.years.get(age)?.valued.value else 0)
-      }
-    }
+type WholeKroner = Decimal(0)
+
+// Divides an amount among the years in proportion to their accruals, without losing a krone.
+fn share_out(amount: Kroner, accruals: [Accrual]) -> List<Contribution> {
+  require amount == 0 or accruals.sum() > 0
+  claim result.size == accruals.size
+  claim result.sum(each => each.monthly) == amount
+  claim every i, each in result {
+    each.accrual == accruals[i] and (each.accrual > 0 or each.monthly == 0)
   }
 
-  estimate_grows(scheme, less, more)
-}
+  claim every each in result { each.is_fair_part(amount, accruals.sum()) }
 
-// Two records that differ only in earnings and care from before the scheme began get the same
-// pension.
-pub proof fn early_years_never_change_the_pension(scheme: Scheme, one: Record, other: Record) {
-  require one.born == other.born, one.retires == other.retires, one.residence == other.residence
-  require every year: Year {
-    if scheme.valuation.had_begun(year) {
-      one.earned(year) == other.earned(year)
-        and one.expects(year) == other.expects(year)
-        and one.cared(:child, year) == other.cared(:child, year)
-        and one.cared(:adult, year) == other.cared(:adult, year)
-    }
+  if amount == 0 {
+    return accruals.map(accrual => Contribution { accrual, monthly: 0 })
   }
 
-  claim if estimate_pension(scheme, one) returns first {
-    if estimate_pension(scheme, other) returns second { first.monthly == second.monthly }
-  }
-
-  estimate_grows(scheme, one, other)
-  estimate_grows(scheme, other, one)
-}
-
-// Two records get the same pension if each year's earnings come to the same revalued amount, no
-// matter which years are recorded and which are expected.
-pub proof fn expected_earnings_pay_as_recorded(scheme: Scheme, one: Record, other: Record) {
-  require other == Record { ..one, earnings: other.earnings, expected: other.expected }
-  require every year: Year {
-    scheme.valuation.due_for_earnings(one, year) == scheme.valuation.due_for_earnings(other, year)
-  }
-
-  claim if estimate_pension(scheme, one) returns first {
-    if estimate_pension(scheme, other) returns second { first.monthly == second.monthly }
-  }
-
-  estimate_grows(scheme, one, other)
-  estimate_grows(scheme, other, one)
+  shares =
+    WholeKroner.units(amount).split_by_weights(accruals) else panic("some accrual is positive")
+  List.filled_by(accruals.size, i => Contribution {
+    accrual: accruals[i],
+    monthly: shares[i].units,
+  })
 }

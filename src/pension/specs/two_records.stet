@@ -1,6 +1,82 @@
-// Why more earnings, care or residence never lower a pension. The years are compared one by one,
-// and then each step of the calculation is shown to keep the order of what it's given.
+// Three rules that compare the estimates of two records, and then their lemmas.
 part of estimate
+
+// Adding care, earnings, expected earnings or residence to a record never lowers the pension, or
+// any year's value.
+pub proof fn more_never_lowers_the_pension(scheme: Scheme, less: Record, more: Record) {
+  require more.includes(less)
+  claim if estimate_pension(scheme, less) returns before {
+    if estimate_pension(scheme, more) returns after {
+      after.monthly >= before.monthly and every age, line in before.years {
+        line.valued.value <= (after.years.get(age)?.valued.value else 0)
+      }
+    }
+  }
+
+  estimate_grows(scheme, less, more)
+}
+
+// Two records that differ only in earnings and care from before the scheme began get the same
+// pension.
+pub proof fn early_years_never_change_the_pension(scheme: Scheme, one: Record, other: Record) {
+  require one.born == other.born, one.retires == other.retires, one.residence == other.residence
+  require every year: Year {
+    if scheme.valuation.had_begun(year) {
+      one.earned(year) == other.earned(year)
+        and one.expects(year) == other.expects(year)
+        and one.cared(:child, year) == other.cared(:child, year)
+        and one.cared(:adult, year) == other.cared(:adult, year)
+    }
+  }
+
+  claim if estimate_pension(scheme, one) returns first {
+    if estimate_pension(scheme, other) returns second { first.monthly == second.monthly }
+  }
+
+  estimate_grows(scheme, one, other)
+  estimate_grows(scheme, other, one)
+}
+
+// Two records get the same pension if each year's earnings come to the same revalued amount, no
+// matter which years are recorded and which are expected.
+pub proof fn expected_earnings_pay_as_recorded(scheme: Scheme, one: Record, other: Record) {
+  require other == Record { ..one, earnings: other.earnings, expected: other.expected }
+  require every year: Year {
+    scheme.valuation.due_for_earnings(one, year) == scheme.valuation.due_for_earnings(other, year)
+  }
+
+  claim if estimate_pension(scheme, one) returns first {
+    if estimate_pension(scheme, other) returns second { first.monthly == second.monthly }
+  }
+
+  estimate_grows(scheme, one, other)
+  estimate_grows(scheme, other, one)
+}
+
+// All three rules follow from this one. The last two use it in both directions, since a pension
+// that's no lower either way is the same. The years are compared one by one, and then each step of
+// the calculation is shown to keep the order of what it's given.
+proof fn estimate_grows(scheme: Scheme, less: Record, more: Record) {
+  require scheme.valuation.includes_since_start(more, less)
+  claim if estimate_pension(scheme, less) returns before {
+    if estimate_pension(scheme, more) returns after {
+      after.monthly >= before.monthly and every age, line in before.years {
+        line.valued.value <= (after.years.get(age)?.valued.value else 0)
+      }
+    }
+  }
+
+  if estimate_pension(scheme, less) returns before {
+    if estimate_pension(scheme, more) returns after {
+      years_grow(scheme, less, more, before, after)
+      old_formula_grows(scheme, before, after)
+      new_formula_grows(scheme, before, after)
+      total_grows(before.years, after.years, line => line.resident_months)
+      residence_pays_more(scheme, before.working, after.working)
+      pension_grows(scheme, less, more, before, after)
+    }
+  }
+}
 
 // What the claims on `estimate_pension` say of an estimate's years.
 spec fn Estimate.lists(self, scheme: Scheme, record: Record) -> Bool {
@@ -256,26 +332,4 @@ proof fn pension_grows(
   )
   part_grows(before.working.all_years_monthly, after.working.all_years_monthly, new_units, 10_000)
   part_grows(before.working.blended, after.working.blended, after.working.age_factor.units, 10_000)
-}
-
-proof fn estimate_grows(scheme: Scheme, less: Record, more: Record) {
-  require scheme.valuation.includes_since_start(more, less)
-  claim if estimate_pension(scheme, less) returns before {
-    if estimate_pension(scheme, more) returns after {
-      after.monthly >= before.monthly and every age, line in before.years {
-        line.valued.value <= (after.years.get(age)?.valued.value else 0)
-      }
-    }
-  }
-
-  if estimate_pension(scheme, less) returns before {
-    if estimate_pension(scheme, more) returns after {
-      years_grow(scheme, less, more, before, after)
-      old_formula_grows(scheme, before, after)
-      new_formula_grows(scheme, before, after)
-      total_grows(before.years, after.years, line => line.resident_months)
-      residence_pays_more(scheme, before.working, after.working)
-      pension_grows(scheme, less, more, before, after)
-    }
-  }
 }

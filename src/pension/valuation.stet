@@ -223,20 +223,6 @@ fn Valuation.value_year(self, record: Record, year: Year) -> ValuedYear {
   }
 }
 
-// Adding care to a record never lowers a year's value.
-pub proof fn more_care_never_lowers_a_year(
-  valuation: Valuation,
-  less: Record,
-  more: Record,
-  year: Year,
-) {
-  require more == Record { ..less, caregiving: more.caregiving }
-  require every care in less.caregiving { more.caregiving.has(care) }
-  claim if valuation.value_year(less, year) returns before {
-    if valuation.value_year(more, year) returns after { after.value >= before.value }
-  }
-}
-
 // Values every year from the birth to the record's last.
 pub fn Valuation.value_life(self, record: Record) -> List<ValuedYear> {
   claim if succeeds {

@@ -14,7 +14,8 @@ import ./units { Accrual, BaseAmount, Kroner, Rate, divide, in_kroner, nearest, 
 import ./valuation { Valuation, ValuedYear }
 import ./warnings { warnings_for }
 
-// Fails with a Problem if a figure that it needs is missing or given twice.
+// Fails with a Problem if a figure that it needs is missing or given twice. specs/estimate.stet
+// spells out the claims.
 pub fn estimate_pension(scheme: Scheme, record: Record) -> Estimate {
   claim never panics
 
@@ -24,108 +25,14 @@ pub fn estimate_pension(scheme: Scheme, record: Record) -> Estimate {
     every problem: Problem { not scheme.has_problem(record, problem) }
   }
 
-  // The components add up to the pension.
-  claim if succeeds {
-    ComponentKind.all.sum(kind => result.components.amount_of(kind)) == result.monthly
-  }
-
-  // The pension is at least the minimum that the residence in the listed years has earned, in
-  // kroner of the valuation year.
-  claim if succeeds {
-    scheme.meets_minimum(result.monthly, result.working.resident_months)
-  }
-
-  claim if succeeds {
-    result.working.resident_months == result.years.sum(line => line.resident_months)
-  }
-
-  claim if succeeds {
-    every line in result.years {
-      line.resident_months == scheme.residence.counted_in(record, line.valued.year)
-    }
-  }
-
-  // A top-up is never a krone more than the minimum calls for.
-  claim if succeeds and result.components.top_up > 0 {
-    unrounded = result.monthly - result.components.rounding
-    not scheme.meets_minimum(unrounded - 1, result.working.resident_months)
-  }
-
-  // The pension is a multiple of `round_to`, and isn't rounded if there's none.
-  claim if succeeds and scheme.round_to is some(step) { result.monthly % step == 0 }
-  claim if succeeds and scheme.round_to is none { result.components.rounding == 0 }
-
-  // Rounding takes less than half a step, and adds less than a whole one. It adds more than half
-  // only if a step less would be below the minimum.
-  claim if succeeds and scheme.round_to is some(step) {
-    -step < 2 * result.components.rounding < 2 * step
-  }
-
-  claim if succeeds and scheme.round_to is some(step) and 2 * result.components.rounding > step {
-    not scheme.meets_minimum(result.monthly - step, result.working.resident_months)
-  }
-
-  // Each year from the birth to the retirement is listed once, and no care credit has lowered it.
-  claim if succeeds { result.years.size > record.retires.year - record.born.year }
-  claim if succeeds {
-    every age, line in result.years { line.valued.year == record.born.year + age }
-  }
-
-  claim if succeeds {
-    every line in result.years { line.valued.is_valued_fairly() }
-  }
-
-  // The years show all of the record's earnings and care, at what the tables say they're worth.
-  claim if succeeds { record.ends_before(record.born.year + result.years.size) }
-  claim if succeeds {
-    result.working.base_amount == scheme.valuation.g(scheme.valuation.year)
-  }
-
-  claim if succeeds {
-    every line in result.years { scheme.valuation.agrees_with(record, line.valued) }
-  }
-
-  // The best years are the highest, and as many as the scheme takes of those above its floor.
-  claim if succeeds {
-    are_highest(result.years.map(line => line.valued.value), result.years.map(line => line.is_best))
-  }
-
-  claim if succeeds {
-    result.years.count(line => line.is_best)
-      == min(scheme.old_formula.best_years, result.working.qualifying_years)
-  }
-
-  claim if succeeds {
-    floor = scaled(result.working.base_amount, scheme.old_formula.floor)
-    result.working.qualifying_years == result.years.count(line => line.valued.value > floor)
-  }
-
-  claim if succeeds {
-    every line in result.years { line.is_best or line.best_years.monthly == 0 }
-  }
-
-  // The years' contributions add up to their components.
-  claim if succeeds {
-    result.years.sum(line => line.best_years.monthly) == result.components.best_years
-  }
-
-  claim if succeeds {
-    result.years.sum(line => line.all_years.monthly) == result.components.all_years
-  }
-
-  // Each year's share of a component is in proportion to what it accrued.
-  claim if succeeds {
-    accrued = result.years.sum(line => line.best_years.accrual)
-    every line in result.years {
-      line.best_years.is_fair_part(result.components.best_years, accrued)
-    }
-  }
-
-  claim if succeeds {
-    every line in result.years {
-      line.all_years.is_fair_part(result.components.all_years, result.working.balance)
-    }
-  }
+  // It keeps the rules that a person relies on.
+  claim if succeeds { result.components_add_up() }
+  claim if succeeds { result.pays_the_minimum(scheme) }
+  claim if succeeds { result.is_rounded_fairly(scheme) }
+  claim if succeeds { result.lists_each_year(scheme, record) }
+  claim if succeeds { result.counts_residence(scheme, record) }
+  claim if succeeds { result.picks_best_years(scheme) }
+  claim if succeeds { result.shares_out_fairly() }
 
   // Every amount is the one that the scheme calls for.
   claim if succeeds { result.follows_old_formula(scheme) }
@@ -134,6 +41,7 @@ pub fn estimate_pension(scheme: Scheme, record: Record) -> Estimate {
   claim if succeeds { result.follows_blend(scheme, record) }
   claim if succeeds { result.follows_age_and_minimum(scheme, record) }
 
+  // If several things are wrong, the order of these lookups decides which one is reported.
   cohort = scheme.cohort(record.born.year)
   age_in_months = record.born.months_until(record.retires)
   age_factor = scheme.age_factor(age_in_months)

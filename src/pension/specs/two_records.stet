@@ -78,16 +78,6 @@ proof fn estimate_grows(scheme: Scheme, less: Record, more: Record) {
   }
 }
 
-// What the claims on `estimate_pension` say of an estimate's years.
-spec fn Estimate.lists(self, scheme: Scheme, record: Record) -> Bool {
-  @years.size > record.retires.year - record.born.year and every age, line in @years {
-    line.valued.year == record.born.year + age
-      and line.valued.is_valued_fairly()
-      and scheme.valuation.agrees_with(record, line.valued)
-      and line.resident_months == scheme.residence.counted_in(record, line.valued.year)
-  }
-}
-
 // Either list may be the longer, since each goes on to its record's last entry.
 spec fn is_no_worse(before: [YearLine], after: [YearLine]) -> Bool {
   every age, line in before {
@@ -130,7 +120,8 @@ proof fn months_grow(rules: ResidenceRules, less: Record, more: Record, year: In
 
 proof fn years_grow(scheme: Scheme, less: Record, more: Record, before: Estimate, after: Estimate) {
   require scheme.valuation.includes_since_start(more, less)
-  require before.lists(scheme, less), after.lists(scheme, more)
+  require before.lists_each_year(scheme, less), after.lists_each_year(scheme, more)
+  require before.counts_residence(scheme, less), after.counts_residence(scheme, more)
   claim is_no_worse(before.years, after.years) by {
     prove every age, line in before.years {
       if age < after.years.size {
@@ -255,20 +246,11 @@ proof fn pay_grows(formula: OldFormula, a: Int, b: Int, fewer: Int, more: Int) {
   }
 }
 
-// What the claims on `estimate_pension` say of the choice of best years.
-spec fn Estimate.picks_best(self, scheme: Scheme) -> Bool {
-  floor = scaled(@working.base_amount, scheme.old_formula.floor)
-  are_highest(@years.map(line => line.valued.value), @years.map(line => line.is_best))
-    and @years.count(line => line.is_best)
-      == min(scheme.old_formula.best_years, @working.qualifying_years)
-    and @working.qualifying_years == @years.count(line => line.valued.value > floor)
-}
-
 proof fn old_formula_grows(scheme: Scheme, before: Estimate, after: Estimate) {
   require is_no_worse(before.years, after.years)
   require before.working.base_amount == after.working.base_amount
   require before.follows_old_formula(scheme), after.follows_old_formula(scheme)
-  require before.picks_best(scheme), after.picks_best(scheme)
+  require before.picks_best_years(scheme), after.picks_best_years(scheme)
   claim before.working.best_years_monthly <= after.working.best_years_monthly
 
   floor = scaled(after.working.base_amount, scheme.old_formula.floor)

@@ -1,16 +1,18 @@
 // Writes an estimate as plain text, with the figures to redo its formulas on a calculator.
-import time { Year }
 import unicode
 import ./comparison { Choice, Pension, last_break_even_age }
 import ./estimate { ComponentKind, Estimate, YearLine }
 import ./record { Record }
 import ./residence { ResidenceRules }
-import ./scheme { RoundingStep, Scheme }
-import ./units { BaseAmount, FourPlaces, Kroner, Rate, in_kroner, nearest_multiple }
+import ./scheme { RoundingStep, Scheme, minimum_forces_up }
+import ./units { BaseAmount, FourPlaces, Kroner, Rate, in_kroner }
 import ./warnings { warnings_for }
 
-// `scheme` and `record` are the ones that the estimate was made from.
+// `scheme` and `record` are the ones that the estimate was made from. The estimate may have been
+// saved as JSON by an earlier version, so what it doesn't always hold is asked of those two again,
+// through the functions that the calculation used.
 pub fn explain(scheme: Scheme, record: Record, estimate: Estimate) -> Text {
+  // An estimate that was saved without `warnings` reads as having none.
   warnings = warnings_for(record, scheme.valuation.earning_ages).map(line => "{line}\n")
   [
     heading(scheme, estimate) + warnings.join(""),
@@ -71,7 +73,7 @@ fn reason(scheme: Scheme, estimate: Estimate, kind: ComponentKind) -> Text? {
 
 fn rounding_reason(estimate: Estimate, step: RoundingStep) -> Text {
   unrounded = estimate.monthly - estimate.components.rounding
-  if nearest_multiple(unrounded, step) < estimate.working.minimum {
+  if minimum_forces_up(unrounded, estimate.working.minimum, step) {
     "{kroner(unrounded)} up to the next {kroner(step)}, since the nearest is below the minimum"
   } else {
     "{kroner(unrounded)} to the nearest {kroner(step)}"
@@ -83,7 +85,7 @@ fn formulas(scheme: Scheme, estimate: Estimate) -> Text {
   residence = "{working.credited_months}/{scheme.residence.full_months()} months of residence"
   basic = scheme.old_formula.basic_pension
   full_basic = in_kroner(basic, working.base_amount)
-  full_minimum = scheme.revalued_minimum() catch _ { panic("the scheme gave an estimate") }
+  full_minimum = look_up_full_minimum(scheme)
   rows: List<List<Text>> = [
     [
       title(:basic_pension),
@@ -96,28 +98,41 @@ fn formulas(scheme: Scheme, estimate: Estimate) -> Text {
       kroner(working.all_years_monthly),
       "{kroner(working.balance)} accrued ÷ {number(working.divisor)} years of payment ÷ 12",
     ],
-    ["Minimum", kroner(working.minimum), "{kroner(full_minimum)} × {residence}, rounded up"],
+    [
+      "Minimum",
+      kroner(working.minimum),
+      "{kroner(full_minimum.revalued)} × {residence}, rounded up",
+    ],
   ]
 
   "FORMULAS\n"
     + unicode.format_table(rows, [:left, :right])
-    + minimum_step(scheme, full_minimum)
+    + minimum_step(scheme, full_minimum, working.base_amount)
     + counted_residence(scheme.residence, working.resident_months)
 }
 
+// `g_then` is G in the year whose kroner the scheme gives the full minimum in.
+data FullMinimum { g_then: BaseAmount, revalued: Kroner }
+
+// An estimate holds only the person's own part of the minimum, and not these two figures. They
+// can't be missing, since the estimate needed both.
+fn look_up_full_minimum(scheme: Scheme) -> FullMinimum {
+  (FullMinimum {
+    g_then: scheme.valuation.base_amount_in(scheme.minimum_year()),
+    revalued: scheme.revalued_minimum(),
+  }) catch _ {
+    panic("`explain` needs the scheme that the estimate was made from")
+  }
+}
+
 // Shows how the full minimum was revalued, if it was given in another year's kroner.
-fn minimum_step(scheme: Scheme, revalued: Kroner) -> Text {
+fn minimum_step(scheme: Scheme, full: FullMinimum, g_now: BaseAmount) -> Text {
   year = scheme.minimum_year()
   if year == scheme.valuation.year { return "" }
 
   given = kroner(scheme.residence.full_minimum)
   "The full minimum is {given} in kroner of {year}:"
-    + " {given} × {kroner(g_in(scheme, scheme.valuation.year))} ÷ {kroner(g_in(scheme, year))}"
-    + " = {kroner(revalued)}.\n"
-}
-
-fn g_in(scheme: Scheme, year: Year) -> BaseAmount {
-  scheme.valuation.base_amount_in(year) catch _ { panic("the estimate needed G in this year") }
+    + " {given} × {kroner(g_now)} ÷ {kroner(full.g_then)} = {kroner(full.revalued)}.\n"
 }
 
 // An estimate has only the months that count, so this says why the record may have more.

@@ -142,5 +142,14 @@ pub fn Scheme.round_pension(self, amount: Kroner, minimum: Kroner) -> Kroner {
   claim result >= minimum
 
   step = @round_to else return amount
-  max(nearest_multiple(amount, step), minimum.round_up(step))
+  if minimum_forces_up(amount, minimum, step) {
+    amount.round_up(step)
+  } else {
+    nearest_multiple(amount, step)
+  }
+}
+
+// Whether a pension has to go up to the next multiple, since the nearest is below the minimum.
+pub fn minimum_forces_up(amount: Kroner, minimum: Kroner, step: RoundingStep) -> Bool {
+  nearest_multiple(amount, step) < minimum
 }

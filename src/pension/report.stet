@@ -12,7 +12,7 @@ import ./warnings { warnings_for }
 // saved as JSON by an earlier version, so what it doesn't always hold is asked of those two again,
 // through the functions that the calculation used.
 pub fn explain(scheme: Scheme, record: Record, estimate: Estimate) -> Text {
-  // An estimate that was saved without `warnings` reads as having none.
+  // This can't use `estimate.warnings`, which is empty if the estimate was saved without them.
   warnings = warnings_for(record, scheme.valuation.earning_ages).map(line => "{line}\n")
   [
     heading(scheme, estimate) + warnings.join(""),

@@ -4,7 +4,7 @@ import ./estimate { estimate_pension }
 import ./fixtures { month, person, toy_scheme, sample_scheme }
 import ./helpers { report_of, warnings_in }
 import ./record { Caregiving, ExpectedEarnings, Record, Stay }
-import ./scheme { AgeFactor }
+import ./scheme { AgeFactor, Cohort }
 
 const long_life_report: Str = embed "long_life_report.txt"
 
@@ -145,6 +145,22 @@ test "each kind of entry outside the earning ages gets one line, for its furthes
     "Check the record: care in 1962 is before the year of turning 13.",
     "Check the record: expected earnings from 2031 are after the year of turning 69.",
   ]
+}
+
+test "earning ages that begin after 9999 still bring their warning" {
+  var scheme = toy_scheme()
+  scheme.cohorts.push(Cohort { from: 9990, to: 9990, new_share: 1, divisor: 20 })
+  scheme.age_factors.push(AgeFactor { age: 9, factor: 1 })
+  record = Record {
+    ..person([(9995, 5)]),
+    born: month("9990-01"),
+    retires: month("9999-01"),
+    expected: [ExpectedEarnings { from: 9999, amount: 5 }],
+    residence: [],
+  }
+
+  expect warnings_in(report_of(scheme, record))
+    == ["Check the record: earnings in 9995 are before the year of turning 13."]
 }
 
 test "a scheme's name can't forge a line or control the terminal" {

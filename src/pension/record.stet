@@ -1,7 +1,7 @@
 // What a caseworker knows about one person.
 import json { Json }
 import time { Year, YearMonth }
-import ./problem { Problem, optional_row }
+import ./problem { Problem }
 import ./units { Income }
 
 // A year's total earnings, in that year's kroner.
@@ -70,21 +70,37 @@ pub spec fn Record.includes(self, other: Record) -> Bool {
     and every stay in other.residence { @residence.has(stay) }
 }
 
-pub fn Record.earnings_in(self, year: Year) -> Income {
-  claim if succeeds { result == @earned(year) }
+// What a record says of one year's earnings, which are never both recorded and expected.
+pub type Source = nothing | recorded(Income) | expected(Income)
 
-  row = optional_row(@earnings, :earnings(year), each => each.year == year) else return 0
-  row.amount
+// A year that's given twice is refused, even if an amount is 0, since either might be the right
+// one. Expected periods only apply in a year that counts.
+pub fn Record.source_for(self, year: Year, is_counted: Bool) -> Source {
+  claim if succeeds { result.recorded_amount() == @earned(year) }
+  claim if succeeds and is_counted { result.expected_amount() == @expects(year) }
+
+  rows = @earnings.count(row => row.year == year)
+  periods = if is_counted { @expected.count(period => period.covers(year)) } else { 0 }
+
+  // If several of these three are true, the first is the reason.
+  if rows > 1 { fail Problem.repeated(:earnings(year)) }
+  if periods > 1 { fail Problem.expected_twice(year) }
+  if rows == 1 and periods == 1 { fail Problem.recorded_and_expected(year) }
+
+  if periods == 1 and @expected.first_where(each => each.covers(year)) is some(period) {
+    return :expected(period.amount)
+  }
+
+  row = @earnings.first_where(each => each.year == year) else return :nothing
+  :recorded(row.amount)
 }
 
-// A period can't share the year with another, or with an earnings row, even one of 0.
-pub fn Record.expected_in(self, year: Year) -> Income {
-  claim if succeeds { result == @expects(year) }
+pub fn Source.recorded_amount(self) -> Income {
+  if self is :recorded(amount) { amount } else { 0 }
+}
 
-  if @expected.count(each => each.covers(year)) > 1 { fail Problem.expected_twice(year) }
-  period = @expected.first_where(each => each.covers(year)) else return 0
-  if @earnings.any(row => row.year == year) { fail Problem.recorded_and_expected(year) }
-  period.amount
+pub fn Source.expected_amount(self) -> Income {
+  if self is :expected(amount) { amount } else { 0 }
 }
 
 pub fn Record.gave_care(self, kind: CareKind, year: Year) -> Bool {

@@ -203,19 +203,24 @@ fn Valuation.value_year(self, record: Record, year: Year) -> ValuedYear {
   claim if fails problem { @has_problem(record, problem) }
 
   standing = @standing(record, year)
-  earnings = record.earnings_in(year)
+  source = record.source_for(year, is_counted: standing is :counted)
+  earnings = source.recorded_amount()
   gave_care = CareKind.all.any(kind => record.gave_care(kind, year))
   if standing is not :counted { return ValuedYear { year, standing, earnings, gave_care } }
 
-  // Only recorded earnings need a base amount, so the table needn't cover a whole life.
-  expected = record.expected_in(year)
-  revalued = if earnings == 0 { expected } else { @revalue(earnings, year) }
+  // Only recorded earnings above 0 need G, so the table needn't cover a whole life.
+  revalued = match source {
+    :nothing | :recorded(0) => 0
+    :recorded(amount) => @revalue(amount, year)
+    :expected(amount) => amount
+  }
+
   care_credit = @care_credit(record, year)
   ValuedYear {
     year,
     standing,
     earnings,
-    expected,
+    expected: source.expected_amount(),
     gave_care,
     revalued,
     care_credit,

@@ -4,9 +4,8 @@ import time { YearMonth }
 import ./estimate { estimate_pension }
 import ./problem { Problem }
 import ./record { Record }
-import ./residence { ordinal }
 import ./scheme { Scheme }
-import ./units { Kroner }
+import ./units { Kroner, ordinal }
 
 // One date that a person could retire at.
 pub data Choice { retires: YearMonth, age_in_months: Size, outcome: Outcome }

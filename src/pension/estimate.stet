@@ -8,9 +8,11 @@ import ./all_years { Divisor }
 import ./best_years { OldFormula, are_highest }
 import ./problem { Problem }
 import ./record { Record }
-import ./residence { MonthCount, ResidenceRules, ordinal }
+import ./residence { MonthCount, ResidenceRules }
 import ./scheme { Factor, Scheme }
-import ./units { Accrual, BaseAmount, Kroner, Rate, divide, in_kroner, nearest, scaled, times }
+import ./units {
+  Accrual, BaseAmount, Kroner, Rate, divide, in_kroner, nearest, ordinal, scaled, times,
+}
 import ./valuation { Valuation, ValuedYear }
 import ./warnings { warnings_for }
 

@@ -1,7 +1,9 @@
 // Counts time of residence (trygdetid), and the minimum pension that it earns.
+part specs/residence
+
 import time { Year, YearMonth }
 import ./record { Record }
-import ./units { Age, Ages, Income, Kroner, YearCount }
+import ./units { Age, Ages, Income, Kroner, YearCount, ordinal }
 
 // `full_minimum` is a month's pension after `full_years` of residence, in kroner of `minimum_year`,
 // or of the valuation year if there's none. Less than `qualifying_years` earns nothing.
@@ -14,24 +16,6 @@ pub data ResidenceRules {
 } where qualifying_years <= full_years, "`qualifying_years` is above `full_years`"
 
 pub type MonthCount = Int where 0 <= it <= 12
-
-// A month counts if it's at one of the scheme's ages, before retirement, and within some stay.
-pub spec fn ResidenceRules.counts(self, record: Record, year: Int, month: Int) -> Bool {
-  at = 12 * year + month
-  @ages.from <= year - record.born.year <= @ages.to
-    and at < ordinal(record.retires)
-    and any stay in record.residence {
-      ordinal(stay.from) <= at and if stay.to is some(to) { at <= ordinal(to) } else { true }
-    }
-}
-
-pub spec fn ResidenceRules.counted_in(self, record: Record, year: Int) -> Int {
-  opaque
-
-  range_list(1, 13).count(month => @counts(record, year, month))
-}
-
-pub spec fn ordinal(month: YearMonth) -> Int { 12 * month.year + month.month }
 
 // Goes through the calendar and not the stays, so that stays which overlap count a month once.
 pub fn ResidenceRules.months_in(self, record: Record, year: Year) -> MonthCount {
@@ -49,18 +33,9 @@ pub fn ResidenceRules.months_in(self, record: Record, year: Year) -> MonthCount 
 
 pub fn ResidenceRules.full_months(self) -> Int { @full_years * 12 }
 
-pub spec fn ResidenceRules.credits(self, months: Int) -> Int {
-  if months >= 12 * @qualifying_years { min(months, 12 * @full_years) } else { 0 }
-}
-
 // How many of a person's months of residence earn anything.
 pub fn ResidenceRules.credited(self, months: Size) -> Size {
   if months < @qualifying_years * 12 { 0 } else { min(months, @full_months()) }
-}
-
-// An amount is no less than what these months earn of the `full` minimum, even by part of a krone.
-pub spec fn ResidenceRules.is_met_by(self, amount: Int, months: Int, full: Int) -> Bool {
-  months < 12 * @qualifying_years or amount >= full or amount * 12 * @full_years >= full * months
 }
 
 // What these months earn of `full`, which is `full_minimum` after it's been revalued.

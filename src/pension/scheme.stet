@@ -5,8 +5,8 @@ import ./all_years { Divisor, NewFormula }
 import ./best_years { OldFormula }
 import ./problem { Problem, required_row }
 import ./record { Record }
-import ./residence { ResidenceRules, ordinal }
-import ./units { Age, FourPlaces, Kroner, Rate, divide, nearest, nearest_multiple }
+import ./residence { ResidenceRules }
+import ./units { Age, FourPlaces, Kroner, Rate, divide, nearest, nearest_multiple, ordinal }
 import ./valuation { Valuation }
 
 pub data Scheme {

@@ -1,5 +1,6 @@
 // The numbers that the tables and records are written in. Their upper limits are far above any real
 // figure, and are there so that no calculation can overflow.
+import time { YearMonth }
 
 pub type Kroner = Int where it >= 0
 pub type Income = Int where 0 <= it <= 100_000_000_000
@@ -57,6 +58,9 @@ pub type YearCount = Int where 1 <= it <= 150
 pub data Ages { from: Age, to: Age } where from <= to, "`from` is above `to`"
 
 pub fn Ages.has(self, age: Int) -> Bool { @from <= age <= @to }
+
+// How claims number the months of the calendar, so that two can be subtracted.
+pub spec fn ordinal(month: YearMonth) -> Int { 12 * month.year + month.month }
 
 // Divides to the nearest whole number. A half goes up.
 pub fn divide(amount: Int, divisor: Int) -> Int {

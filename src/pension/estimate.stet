@@ -60,7 +60,7 @@ pub fn estimate_pension(scheme: Scheme, record: Record) -> Estimate {
 
   months = life.map(each => scheme.residence.months_in(record, each.year))
   resident_months = months.sum()
-  credited_months = scheme.residence.credited(resident_months)
+  credited_months = scheme.residence.credited_months(resident_months)
   full_basic = in_kroner(scheme.old_formula.basic_pension, base_amount)
   basic_monthly = divide(full_basic * credited_months, scheme.residence.full_months() * 12)
 

@@ -75,7 +75,7 @@ pub fn Source.expected_amount(self) -> Income {
 }
 
 pub fn Record.gave_care(self, kind: CareKind, year: Year) -> Bool {
-  claim result == @cared(kind, year)
+  claim result == @spec_gave_care(kind, year)
 
   @caregiving.any(care => care.kind == kind and care.from <= year <= care.to)
 }

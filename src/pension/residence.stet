@@ -19,7 +19,7 @@ pub type MonthCount = Int where 0 <= it <= 12
 
 // Goes through the calendar and not the stays, so that stays which overlap count a month once.
 pub fn ResidenceRules.months_in(self, record: Record, year: Year) -> MonthCount {
-  claim result == @counted_in(record, year)
+  claim result == @spec_months_in(record, year)
 
   if not @ages.has(year - record.born.year) { return 0 }
   var count = 0
@@ -34,7 +34,7 @@ pub fn ResidenceRules.months_in(self, record: Record, year: Year) -> MonthCount 
 pub fn ResidenceRules.full_months(self) -> Int { @full_years * 12 }
 
 // How many of a person's months of residence earn anything.
-pub fn ResidenceRules.credited(self, months: Size) -> Size {
+pub fn ResidenceRules.credited_months(self, months: Size) -> Size {
   if months < @qualifying_years * 12 { 0 } else { min(months, @full_months()) }
 }
 
@@ -44,5 +44,6 @@ pub fn ResidenceRules.minimum(self, months: Size, full: Kroner) -> Kroner {
   claim result == 0 or not @is_met_by(result - 1, months, full)
 
   // A revalued sum times the months may not fit in an Int.
-  full.mul_div(@credited(months), @full_months(), :ceiling) else panic("a part of `full` fits")
+  full.mul_div(@credited_months(months), @full_months(), :ceiling)
+    else panic("a part of `full` fits")
 }

@@ -40,7 +40,7 @@ pub spec fn Estimate.lists_each_year(self, scheme: Scheme, record: Record) -> Bo
 // Each year has the months of residence that count in it, and the total is theirs.
 pub spec fn Estimate.counts_residence(self, scheme: Scheme, record: Record) -> Bool {
   @working.resident_months == @years.sum(line => line.resident_months) and every line in @years {
-    line.resident_months == scheme.residence.counted_in(record, line.valued.year)
+    line.resident_months == scheme.residence.spec_months_in(record, line.valued.year)
   }
 }
 
@@ -100,7 +100,7 @@ pub spec fn Estimate.follows_new_formula(self, scheme: Scheme) -> Bool {
 pub spec fn Working.follows_residence(self, scheme: Scheme) -> Bool {
   rules = scheme.residence
   full_basic = scaled(@base_amount, scheme.old_formula.basic_pension)
-  @credited_months == rules.credits(@resident_months)
+  @credited_months == rules.spec_credited_months(@resident_months)
     and @basic_monthly == nearest(full_basic * @credited_months, 12 * rules.full_years * 12)
     and scheme.meets_minimum(@minimum, @resident_months)
     and (@minimum == 0 or not scheme.meets_minimum(@minimum - 1, @resident_months))

@@ -17,7 +17,7 @@ pub spec fn Record.expected_periods(self, year: Int) -> Int {
   @expected.count(period => period.from <= year <= (period.to else year))
 }
 
-pub spec fn Record.cared(self, kind: CareKind, year: Int) -> Bool {
+pub spec fn Record.spec_gave_care(self, kind: CareKind, year: Int) -> Bool {
   any care in @caregiving { care.kind == kind and care.from <= year <= care.to }
 }
 

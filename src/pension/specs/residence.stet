@@ -11,13 +11,13 @@ pub spec fn ResidenceRules.counts(self, record: Record, year: Int, month: Int) -
     }
 }
 
-pub spec fn ResidenceRules.counted_in(self, record: Record, year: Int) -> Int {
+pub spec fn ResidenceRules.spec_months_in(self, record: Record, year: Int) -> Int {
   opaque
 
   range_list(1, 13).count(month => @counts(record, year, month))
 }
 
-pub spec fn ResidenceRules.credits(self, months: Int) -> Int {
+pub spec fn ResidenceRules.spec_credited_months(self, months: Int) -> Int {
   if months >= 12 * @qualifying_years { min(months, 12 * @full_years) } else { 0 }
 }
 

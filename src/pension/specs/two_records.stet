@@ -24,8 +24,8 @@ pub proof fn early_years_never_change_the_pension(scheme: Scheme, one: Record, o
     if scheme.valuation.had_begun(year) {
       one.earned(year) == other.earned(year)
         and one.expects(year) == other.expects(year)
-        and one.cared(:child, year) == other.cared(:child, year)
-        and one.cared(:adult, year) == other.cared(:adult, year)
+        and one.spec_gave_care(:child, year) == other.spec_gave_care(:child, year)
+        and one.spec_gave_care(:adult, year) == other.spec_gave_care(:adult, year)
     }
   }
 
@@ -114,8 +114,8 @@ proof fn total_grows(before: [YearLine], after: [YearLine], figure: fn(YearLine)
 proof fn months_grow(rules: ResidenceRules, less: Record, more: Record, year: Int) {
   require more.born == less.born, more.retires == less.retires
   require every stay in less.residence { more.residence.has(stay) }
-  claim rules.counted_in(less, year) <= rules.counted_in(more, year)
-  claim if year > less.retires.year { rules.counted_in(less, year) == 0 }
+  claim rules.spec_months_in(less, year) <= rules.spec_months_in(more, year)
+  claim if year > less.retires.year { rules.spec_months_in(less, year) == 0 }
 }
 
 proof fn years_grow(scheme: Scheme, less: Record, more: Record, before: Estimate, after: Estimate) {

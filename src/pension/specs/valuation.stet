@@ -28,8 +28,8 @@ pub spec fn Valuation.includes_since_start(self, more: Record, less: Record) -> 
     and every year: Year {
       if @had_begun(year) {
         @due_for_earnings(more, year) >= @due_for_earnings(less, year)
-          and (more.cared(:child, year) or not less.cared(:child, year))
-          and (more.cared(:adult, year) or not less.cared(:adult, year))
+          and (more.spec_gave_care(:child, year) or not less.spec_gave_care(:child, year))
+          and (more.spec_gave_care(:adult, year) or not less.spec_gave_care(:adult, year))
       }
     }
 }
@@ -41,7 +41,7 @@ pub spec fn Valuation.due_for_earnings(self, record: Record, year: Int) -> Int {
 }
 
 pub spec fn Valuation.due_for_kind(self, record: Record, kind: CareKind, year: Int) -> Int {
-  if not (@counts(record, year) and record.cared(kind, year)) { return 0 }
+  if not (@counts(record, year) and record.spec_gave_care(kind, year)) { return 0 }
   credit =
     @care_credits.first_where(row => row.kind == kind and row.from <= year <= row.to) else return 0
   scaled(@g(@year), credit.level)
@@ -69,7 +69,8 @@ pub spec fn Valuation.agrees_with(self, record: Record, shown: ValuedYear) -> Bo
   is_reason_true
     and shown.earnings == record.earned(year)
     and shown.expected == (if @counts(record, year) { record.expects(year) } else { 0 })
-    and shown.gave_care == (record.cared(:child, year) or record.cared(:adult, year))
+    and shown.gave_care
+      == (record.spec_gave_care(:child, year) or record.spec_gave_care(:adult, year))
     and shown.revalued == @due_for_earnings(record, year)
     and shown.care_credit == @due_for_care(record, year)
 }
@@ -92,7 +93,7 @@ pub spec fn Valuation.has_problem(self, record: Record, problem: Problem) -> Boo
     }
 
     :missing(:care_credit(kind, year)) | :repeated(:care_credit(kind, year)) => {
-      is_needed = @counts(record, year) and record.cared(kind, year)
+      is_needed = @counts(record, year) and record.spec_gave_care(kind, year)
       is_needed and problem.is_about(:care_credit(kind, year), @credit_rows(kind, year))
     }
 
@@ -118,6 +119,6 @@ spec fn Valuation.has_rows_for(self, record: Record, year: Int) -> Bool {
   record.earnings_rows(year) + @periods_applied(record, year) <= 1
     and (not @counts(record, year)
       or ((record.earned(year) == 0 or @g_rows(year) == 1)
-        and (not record.cared(:child, year) or @credit_rows(:child, year) == 1)
-        and (not record.cared(:adult, year) or @credit_rows(:adult, year) == 1)))
+        and (not record.spec_gave_care(:child, year) or @credit_rows(:child, year) == 1)
+        and (not record.spec_gave_care(:adult, year) or @credit_rows(:adult, year) == 1)))
 }

@@ -86,6 +86,13 @@ test "--json warns of just what the report does, under any scheme" (seed: Int) w
   })
 }
 
+test "--json calls the years above the floor qualifying_years" with scenarios {
+  with_tool(() => {
+    estimate = json.parse(run_command("--json scheme record").stdout)
+    expect estimate.at("working").at("qualifying_years").int() == 29
+  })
+}
+
 test "--json gives the expected earnings that each year used" with scenarios {
   with_tool(() => {
     estimate = json.parse(run_command("--json scheme working").stdout)

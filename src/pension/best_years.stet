@@ -25,7 +25,7 @@ pub data OldFormula {
 pub data BestYears {
   is_best: List<Bool>,
   accruals: List<Accrual>,
-  qualifying_years: Size,
+  years_above_floor: Size,
   monthly: Kroner,
 }
 
@@ -105,18 +105,18 @@ pub fn OldFormula.calculate(self, values: [Kroner], base_amount: BaseAmount) -> 
   claim never panics
   claim result.monthly <= result.accruals.sum() <= max_years * max_accrual
   claim are_highest(values, result.is_best)
-  claim result.qualifying_years == values.count(value => value > scaled(base_amount, @floor))
-  claim result.is_best.count(is_best => is_best) == min(@best_years, result.qualifying_years)
+  claim result.years_above_floor == values.count(value => value > scaled(base_amount, @floor))
+  claim result.is_best.count(is_best => is_best) == min(@best_years, result.years_above_floor)
   claim result.accruals.size == values.size
   claim every i in 0..values.size {
     result.accruals[i] == if result.is_best[i] { @accrues(values[i], base_amount) } else { 0 }
   }
 
-  claim result.monthly == @pays(result.accruals.sum(), result.qualifying_years)
+  claim result.monthly == @pays(result.accruals.sum(), result.years_above_floor)
 
   floor = in_kroner(@floor, base_amount)
-  qualifying_years = values.count(value => value > floor)
-  years_used = min(@best_years, qualifying_years)
+  years_above_floor = values.count(value => value > floor)
+  years_used = min(@best_years, years_above_floor)
   is_best = mark_highest(values, years_used)
   accruals: List<Accrual> =
     List.filled_by(values.size, i => if is_best[i] { @accrual(values[i], base_amount) } else { 0 })
@@ -125,8 +125,8 @@ pub fn OldFormula.calculate(self, values: [Kroner], base_amount: BaseAmount) -> 
   monthly = if years_used == 0 {
     0
   } else {
-    divide(accruals.sum() * min(qualifying_years, @full_years), years_used * @full_years * 12)
+    divide(accruals.sum() * min(years_above_floor, @full_years), years_used * @full_years * 12)
   }
 
-  BestYears { is_best, accruals, qualifying_years, monthly }
+  BestYears { is_best, accruals, years_above_floor, monthly }
 }

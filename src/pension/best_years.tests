@@ -6,7 +6,7 @@ test "the highest years are chosen, wherever they come" {
   expect calculate([200_000, 500_000, 0, 300_000, 400_000]) == BestYears {
     is_best: [false, true, false, false, true],
     accruals: [0, 192_000, 0, 0, 144_000],
-    qualifying_years: 4,
+    years_above_floor: 4,
     monthly: 14_000,
   }
 }
@@ -20,7 +20,7 @@ test "one good year isn't counted again to fill a short career" {
   expect calculate([600_000, 100_000]) == BestYears {
     is_best: [true, false],
     accruals: [240_000, 0],
-    qualifying_years: 1,
+    years_above_floor: 1,
     monthly: 5_000,
   }
 }

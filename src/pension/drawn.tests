@@ -230,8 +230,8 @@ test "the drawn cases reach each part of the calculation" {
     made.count(((_, e)) => e.components.best_years > 0 and e.components.all_years > 0),
     made.count(((_, e)) => e.working.resident_months > e.working.credited_months > 0),
     made.count(((_, e)) => e.working.resident_months > e.working.credited_months == 0),
-    made.count(((s, e)) => e.working.qualifying_years > s.old_formula.full_years),
-    made.count(((s, e)) => 0 < e.working.qualifying_years < s.old_formula.best_years),
+    made.count(((s, e)) => e.working.years_above_floor > s.old_formula.full_years),
+    made.count(((s, e)) => 0 < e.working.years_above_floor < s.old_formula.best_years),
     made.count(((_, e)) => e.years.any(y => y.is_best and y.valued.value > y.valued.revalued)),
     made.count(((_, e)) => e.years.any(y => y.valued.standing == :too_old)),
     made.count(((_, e)) => e.years.any(y => y.is_best and y.valued.expected > 0)),

@@ -111,7 +111,7 @@ pub fn estimate_pension(scheme: Scheme, record: Record) -> Estimate {
       resident_months,
       credited_months,
       basic_monthly,
-      qualifying_years: best.qualifying_years,
+      years_above_floor: best.years_above_floor,
       best_years_monthly: best.monthly,
       balance: all.balance,
       divisor: cohort.divisor,

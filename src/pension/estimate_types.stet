@@ -31,7 +31,7 @@ pub data Working {
   resident_months: Size,
   credited_months: Size,
   basic_monthly: Kroner,
-  qualifying_years: Size,
+  years_above_floor: Size,
   best_years_monthly: Kroner,
   balance: Kroner,
   divisor: Divisor,
@@ -43,6 +43,10 @@ pub data Working {
   adjusted: Kroner,
   minimum: Kroner,
 }
+
+// Saved estimates have this name. It has nothing to do with the scheme's `qualifying_years`, which
+// are years of residence.
+pub Working is Json { years_above_floor as "qualifying_years" }
 
 // What a year earned under one formula, and its share of that formula's component, in kroner a
 // month.

@@ -186,7 +186,7 @@ fn model(scheme: Scheme, record: Record) -> Estimate {
       resident_months: lived.size,
       credited_months,
       basic_monthly,
-      qualifying_years: qualifying.size,
+      years_above_floor: qualifying.size,
       best_years_monthly,
       balance: new_accruals.sum(),
       divisor: cohort.divisor,

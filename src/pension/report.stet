@@ -152,7 +152,7 @@ fn best_years_formula(scheme: Scheme, estimate: Estimate) -> Text {
   accrued = estimate.years.sum(line => line.best_years.accrual)
   full = scheme.old_formula.full_years
   "{kroner(accrued)} accrued ÷ {used.with_noun("best year")}"
-    + " × {min(estimate.working.qualifying_years, full)}/{full} years above {floor} ÷ 12"
+    + " × {min(estimate.working.years_above_floor, full)}/{full} years above {floor} ÷ 12"
 }
 
 // Shows the years from the first with earnings, care or counted residence to the last, gaps

@@ -293,7 +293,7 @@ test "the printed formulas can be redone on a calculator" (seed: Int) {
     expect amount == quotient([accrued, above], [used, career, 12])
     expect best[5] == scheme.old_formula.floor
   } else {
-    expect best == [0, scheme.old_formula.floor] and estimate.working.qualifying_years == 0
+    expect best == [0, scheme.old_formula.floor] and estimate.working.years_above_floor == 0
   }
 
   [all, balance, divisor, 12] = printed(text, "FORMULAS", "All years") else panic("no balance")
@@ -392,7 +392,7 @@ test "the printed years add up to the printed totals, and each says how it count
   expect totals[7] == printed(text, "COMPONENTS", "Best years")[0]
   expect totals[8] == printed(text, "FORMULAS", "All years")[1]
   expect totals[9] == printed(text, "COMPONENTS", "All years")[0]
-  if estimate.working.qualifying_years > 0 {
+  if estimate.working.years_above_floor > 0 {
     expect totals[6] == printed(text, "FORMULAS", "Best years")[1]
   }
 }

@@ -3,13 +3,13 @@ part specs/residence
 
 import time { Year, YearMonth }
 import ./record { Record }
-import ./units { Age, Ages, Income, Kroner, YearCount, ordinal }
+import ./units { Ages, Income, Kroner, YearCount, YearCountOrZero, ordinal }
 
 // `full_minimum` is a month's pension after `full_years` of residence, in kroner of `minimum_year`,
 // or of the valuation year if there's none. Less than `qualifying_years` earns nothing.
 pub data ResidenceRules {
   ages: Ages,
-  qualifying_years: Age,
+  qualifying_years: YearCountOrZero,
   full_years: YearCount,
   full_minimum: Income,
   minimum_year: Year? = none,

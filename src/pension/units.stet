@@ -53,6 +53,7 @@ pub const max_years = 10_000
 
 pub type Age = Int where 0 <= it <= 150
 pub type YearCount = Int where 1 <= it <= 150
+pub type YearCountOrZero = Int where 0 <= it <= 150
 
 // The calendar years in which a person turns these ages, including both ends.
 pub data Ages { from: Age, to: Age } where from <= to, "`from` is above `to`"

@@ -50,8 +50,8 @@ pub spec fn Estimate.picks_best_years(self, scheme: Scheme) -> Bool {
   floor = scaled(@working.base_amount, scheme.old_formula.floor)
   are_highest(@years.map(line => line.valued.value), @years.map(line => line.is_best))
     and @years.count(line => line.is_best)
-      == min(scheme.old_formula.best_years, @working.qualifying_years)
-    and @working.qualifying_years == @years.count(line => line.valued.value > floor)
+      == min(scheme.old_formula.best_years, @working.years_above_floor)
+    and @working.years_above_floor == @years.count(line => line.valued.value > floor)
     and every line in @years { line.is_best or line.best_years.monthly == 0 }
 }
 
@@ -79,7 +79,7 @@ pub spec fn Contribution.is_fair_part(self, amount: Int, accrued: Int) -> Bool {
 pub spec fn Estimate.follows_old_formula(self, scheme: Scheme) -> Bool {
   formula = scheme.old_formula
   accrued = @years.sum(line => line.best_years.accrual)
-  @working.best_years_monthly == formula.pays(accrued, @working.qualifying_years)
+  @working.best_years_monthly == formula.pays(accrued, @working.years_above_floor)
     and every line in @years {
       line.best_years.accrual
         == if line.is_best { formula.accrues(line.valued.value, @working.base_amount) } else { 0 }

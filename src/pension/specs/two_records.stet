@@ -255,14 +255,14 @@ proof fn old_formula_grows(scheme: Scheme, before: Estimate, after: Estimate) {
 
   floor = scaled(after.working.base_amount, scheme.old_formula.floor)
   total_grows(before.years, after.years, line => Int(line.valued.value > floor))
-  prove before.working.qualifying_years <= after.working.qualifying_years
+  prove before.working.years_above_floor <= after.working.years_above_floor
   best_total_grows(scheme, before, after)
   pay_grows(
     scheme.old_formula,
     before.years.sum(line => line.best_years.accrual),
     after.years.sum(line => line.best_years.accrual),
-    before.working.qualifying_years,
-    after.working.qualifying_years,
+    before.working.years_above_floor,
+    after.working.years_above_floor,
   )
 }
 

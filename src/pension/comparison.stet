@@ -203,6 +203,9 @@ pub fn compare_dates(scheme: Scheme, record: Record) -> List<Choice> {
   estimate = estimate_pension(scheme, record)
   own = Payments { from: estimate.working.age_in_months, monthly: estimate.monthly }
   ages = ages_to_compare(scheme, record)
+
+  // One copy of the record is given each date in turn, since a new Record for each would copy all
+  // of its lists every time. The first invariant says that nothing but the date changes.
   var choices = List<Choice>(), dated = copy record
   for at, age_in_months in ages {
     invariant dated == Record { ..record, retires: dated.retires }

@@ -1,4 +1,4 @@
-import ./fixtures { misspellings, mistyped_scheme, toy_scheme, sample_scheme }
+import ./fixtures { misspellings, mistyped_scheme, sample_rounding_to, sample_scheme, toy_scheme }
 import ./helpers { refusal_of }
 import ./problem { Problem }
 
@@ -50,18 +50,19 @@ test "a misspelled end doesn't make a care credit apply for ever" {
 }
 
 test "every name in a scheme is refused if it's misspelled" {
-  for (name, source) in misspellings(sample_scheme) {
+  for (name, source) in misspellings(sample_rounding_to("100")) {
     expect refusal_of(() => Scheme.from_json(source)).contains("{name}x isn't allowed here")
   }
 }
 
 // A lenient reader skips a misspelled name, and so sees a scheme that lacks the real one.
-test "nothing in a scheme has a default but the end of a care credit and two years" {
-  optional = misspellings(sample_scheme)
+test "only round_to, first_year, minimum_year and the end of a care credit have defaults" {
+  optional = misspellings(sample_rounding_to("100"))
     .filter(((_, source)) => { json.try_decode<Scheme>(source) is not none })
 
   // Three of the sample's credits have an end.
-  expect optional.map(((name, _)) => name) == ["first_year", "to", "to", "to", "minimum_year"]
+  expect optional.map(((name, _)) => name)
+    == ["round_to", "first_year", "to", "to", "to", "minimum_year"]
 }
 
 test "a figure that's given twice, or too finely, is refused" {

@@ -204,8 +204,9 @@ pub fn compare_dates(scheme: Scheme, record: Record) -> List<Choice> {
   own = Payments { from: estimate.working.age_in_months, monthly: estimate.monthly }
   ages = ages_to_compare(scheme, record)
 
-  // One copy of the record is given each date in turn, since a new Record for each would copy all
-  // of its lists every time. The first invariant says that nothing but the date changes.
+  // One copy of the record is given each date in turn. A new Record for each date would copy all of
+  // its lists, unless the optimizer left that out. The first invariant says that only the date
+  // changes.
   var choices = List<Choice>(), dated = copy record
   for at, age_in_months in ages {
     invariant dated == Record { ..record, retires: dated.retires }

@@ -1,16 +1,31 @@
 # Pension from an earnings record
 
-A library that builds a monthly pension from lifetime earnings and explains it year by year, and a
-small command that drives it.
+This program estimates a monthly pension from a person's lifetime earnings, and explains it year by
+year. It's for caseworkers at a Norwegian welfare agency, who have to show someone where their
+pension comes from. It blends an old formula, which uses the best years, with a new one, which uses
+all years, and it allows for caregiving, residence and the age of retirement.
+
+It's a library written in Stet, with a small command that drives it. Caseworkers run the command,
+and programmers can [call the library](#as-a-library). The calculation is proved to follow this
+page, while reading the files and printing the report are only tested.
+[The last section](#whats-proved-and-whats-tested) gives the details.
+
+## Getting an estimate
+
+The command reads two JSON files. A **scheme** has the agency's tables, and a **record** has one
+person's earnings, care and residence. To build the command and try it on the samples, run this from
+the project's folder:
 
     stet build
     tmp/main examples/scheme.json examples/record.json
-    tmp/main examples/scheme.json examples/record.json --json
-    tmp/main examples/scheme.json examples/still_working.json --compare
 
-The report lists the components, then each formula with its figures, and then what each year adds.
-[examples/report.txt](examples/report.txt) has all of it.
+It prints a report that begins like this:
 
+    Monthly pension: 16 260 kr
+    Sample scheme (not official figures)
+    Amounts are in kroner of 2025, when G is 128 116.
+
+    COMPONENTS
     Basic pension       3 185  40% of 7 963 (old formula)
     Best years          5 550  40% of 13 876 (old formula)
     All years          10 622  60% of 17 703 (new formula)
@@ -18,15 +33,118 @@ The report lists the components, then each formula with its figures, and then wh
     Guaranteed top-up       0  the minimum is 15 066
     Monthly pension    16 260
 
-**The sample scheme's figures aren't official.** Supply the agency's own tables. The command exits
-with 1 if it refuses the scheme or the record, 2 for a wrong argument or a file that it can't read,
-and 3 if output was lost.
+G is the base amount (grunnbeløpet), which follows wages and is used to revalue old earnings. After
+the components, the report gives each formula with its figures, and then what each year adds.
+[examples/report.txt](examples/report.txt) has all of it. To get the estimate as JSON, add `--json`:
+
+    tmp/main examples/scheme.json examples/record.json --json
+
+The command exits with 1 if it refuses the scheme or the record, 2 for a wrong argument or a file
+that it can't read, and 3 if output was lost.
+
+## The scheme
+
+[The sample scheme](examples/scheme.json) shows what a scheme holds. It has G for each year, the
+credits for care, the figures of both formulas, a row for each birth cohort, a factor for each
+retirement age and the rules for residence. Amounts are worked out in the kroner of one year, which
+is its valuation `year`.
+
+**The sample scheme's figures aren't official.** Supply the agency's own tables, and check them with
+care, because **a mistyped figure in the tables isn't noticed if it's within the limits.** If G for
+1991 is typed as 3503 for 35033, the sample record gets 16 850 and no warning.
+[NOTES.md](NOTES.md) lists the limits, and the names that may be left out.
+
+## The record
+
+[A record](examples/record.json) gives the months of birth and retirement, one earnings total for
+each year in that year's whole kroner, years of care for a `child` or an `adult`, and months of
+residence. A period includes both ends, and a stay with no `to` goes on.
+
+Someone who is still working may have `expected` earnings, such as
+`[{"from": 2023, "to": 2025, "amount": 600000}]`. The amount is a year's earnings in kroner of the
+valuation year, so it needs no G. A period with no `to` goes on, but it only applies in
+[years that count](#how-the-pension-is-calculated), so it stops at retirement. The report marks each
+year that uses more than 0 with `expected earnings`. In JSON, a year's `valued.expected` is the
+amount used, or 0.
+
+Two earnings rows for one year are refused, and not added, since one may be a duplicate. So is a
+counted year with two expected periods, or with a period and an earnings row (even of 0).
+
+**An earnings row always stands for its whole year,** since a record can't say that it's a
+part-year. For someone who works on, replace such a row with an expected period for that whole year.
+Otherwise later dates count the part as all that was earned, and waiting looks worse than it is.
+
+[The second example](examples/still_working.json) is the same person, who now retires in 2029-06,
+and expects 600 000 a year from 2023 to 2025 and 300 000 from 2026 on. **It keeps a part-year's row
+for 2022, against the advice above,** so 153 700 counts as all of that year's earnings. It gets
+27 319, and would get 27 620 with 600 000 expected in place of that row.
+
+## How the pension is calculated
+
+Names such as `floor` are fields of the scheme. Each amount is rounded to the nearest krone, with a
+half going up, before the next step uses it. So the report's components and formulas can be redone
+on a calculator as they're printed. Redoing a year's line also takes the scheme's G, rates and
+limits.
+
+1. **A year's value** is its earnings × G in the valuation `year` ÷ G in that year, or its expected
+   earnings as they're given, or its care credit (`level` G) if that's higher. A year counts if it's
+   within `earning_ages`, before the year of retirement, and not before the scheme's `first_year`,
+   if it has one. Any other year is listed with no value, and needs no G or care credit.
+   `first_year` doesn't limit residence.
+2. **Best years.** Of the years above `floor` G, the `best_years` highest are used. Each accrues
+   `rate` of its value from `floor` to `bend` G, and `upper_rate` from there to `ceiling` G. Their
+   average is a year's pension, cut in proportion if fewer than `full_years` are above the floor.
+   The old formula also pays `basic_pension` G a year, in proportion to residence.
+3. **All years.** Every year accrues `rate` of its value up to `ceiling` G. The total ÷ the cohort's
+   `divisor` is a year's pension.
+4. **The blend** is the birth cohort's `new_share` of the new formula, and the rest from the old.
+5. **Retirement age** multiplies the blend by a factor from `age_factors`, which moves in equal
+   monthly steps between birthdays, and is rounded to four decimal places.
+6. **The top-up** lifts the result to the minimum. `full_minimum` is kroner a month in
+   `minimum_year`. It's revalued like earnings, and then cut in proportion to residence and rounded
+   up. Residence counts at the scheme's `ages` until retirement, up to `full_years`. Less than
+   `qualifying_years` earns no minimum and no basic pension.
+7. **Rounding** applies if the scheme has `round_to` beside its `name`, a whole number of kroner
+   from 1 to 1 000. The sample has none. The pension goes to the nearest multiple, with a half going
+   up. **If that's below the person's minimum, it goes to the next multiple up.** The difference is
+   a sixth component, which may be negative, and the other five and the years stay as they are.
+   Without `round_to`, the report has no Rounding line, and `components.rounding` in JSON is 0.
+
+**Without `minimum_year`, the minimum doesn't follow G.** It's then taken to be in kroner of the
+valuation `year`, whichever year that is.
+
+## Mistyped years
+
+An entry in an unlikely year may be true, so the record gets its estimate. In case the year is
+mistyped, the top of the report says "Check the record", at most once for each of these:
+
+- Earnings above 0, care, a stay's start and a stay's end after the calendar year of retirement.
+  Each line gives the latest.
+- Earnings above 0, and care, in a year before `earning_ages` begins. Each gives the earliest.
+- An expected period above 0 that starts in a year after `earning_ages` ends. It gives the latest
+  start.
+
+`--json` has the same lines in `warnings`, which is empty if there are none. `--compare --json` has
+no warnings. A warning never changes an amount.
+
+**These mistyped years can't be noticed,** unless they happen to get the record refused:
+
+- Earnings or care in any year from the start of `earning_ages` through the year of retirement, even
+  one before `first_year`.
+- A stay's start or end from the birth through the year of retirement, even in childhood.
+- An expected period's start in any year up to the end of `earning_ages`, even in childhood or after
+  retirement, and its end in any year.
+- The year of an earnings row or an expected period of 0.
+- The year of birth or of retirement, unless it makes one of the entries look wrong.
+- A year in the scheme.
 
 ## When should I retire?
 
-[The second example](examples/still_working.json) is the same person, who now retires in 2029-06,
-and expects 600 000 a year from 2023 to 2025 and 300 000 from 2026 on. `--compare` ends the report
-with this:
+With `--compare`, the command also estimates the same record at other dates of retirement:
+
+    tmp/main examples/scheme.json examples/still_working.json --compare
+
+The report then ends with this:
 
     WHEN TO RETIRE
     Retires  Age                Expected years  Monthly  Top-up   Change  Waiting pays at
@@ -58,84 +176,16 @@ lines, each with `retires`, `age_in_months` and these:
   month on, with no interest. It's the lowest age, from the later date on, at which the later has
   paid at least as much in all, counting the months before that age. If there's none up to 100 years
   0 months, or both dates pay 0 after any rounding, it's `not by 100`. That and `as on record` are
-  `null` in JSON.
+  `null` in JSON. So if only the earlier date pays nothing, waiting pays at the later date itself,
+  unless that's past 100 years.
 
 If the record's own date is refused, so is the comparison. If another date would be, its line gives
 the reason (`refused`) in place of the figures, and the exit code is still 0.
 
-## How the pension is calculated
-
-G is the base amount (grunnbeløpet). Names such as `floor` are fields of
-[the scheme](examples/scheme.json). Each amount is rounded to the nearest krone, with a half going
-up, before the next step uses it. So the report's components and formulas can be redone on a
-calculator as they're printed. Redoing a year's line also takes the scheme's G, rates and limits.
-
-1. **A year's value** is its earnings × G in the valuation `year` ÷ G in that year, or its expected
-   earnings as they're given, or its care credit (`level` G) if that's higher. A year counts if it's
-   within `earning_ages`, before the year of retirement, and not before the scheme's `first_year`,
-   if it has one. Any other year is listed with no value, and needs no G or care credit.
-   `first_year` doesn't limit residence.
-2. **Best years.** Of the years above `floor` G, the `best_years` highest are used. Each accrues
-   `rate` of its value from `floor` to `bend` G, and `upper_rate` from there to `ceiling` G. Their
-   average is a year's pension, cut in proportion if fewer than `full_years` are above the floor.
-   The old formula also pays `basic_pension` G a year, in proportion to residence.
-3. **All years.** Every year accrues `rate` of its value up to `ceiling` G. The total ÷ the cohort's
-   `divisor` is a year's pension.
-4. **The blend** is the birth cohort's `new_share` of the new formula, and the rest from the old.
-5. **Retirement age** multiplies the blend by a factor from `age_factors`, which moves in equal
-   monthly steps between birthdays, and is rounded to four decimal places.
-6. **The top-up** lifts the result to the minimum. `full_minimum` is kroner a month in
-   `minimum_year`. It's revalued like earnings, and then cut in proportion to residence and rounded
-   up. Residence counts at the scheme's `ages` until retirement, up to `full_years`. Less than
-   `qualifying_years` earns no minimum and no basic pension.
-7. **Rounding** applies if the scheme has `round_to` beside its `name`, a whole number of kroner
-   from 1 to 1 000. The sample has none. The pension goes to the nearest multiple, with a half going
-   up. **If that's below the person's minimum, it goes to the next multiple up.** The difference is
-   a sixth component, which may be negative, and the other five and the years stay as they are.
-   Without `round_to`, the report has no Rounding line, and `components.rounding` in JSON is 0.
-
-**Without `minimum_year`, the minimum doesn't follow G.** It's then taken to be in kroner of the
-valuation `year`, whichever year that is.
-
-[The record](examples/record.json) gives the months of birth and retirement, one earnings total for
-each year in that year's whole kroner, years of care for a `child` or an `adult`, and months of
-residence. A period includes both ends, and a stay with no `to` goes on.
-
-A record may have `expected` earnings, such as `[{"from": 2023, "to": 2025, "amount": 600000}]`.
-The amount is a year's earnings in kroner of the valuation year, so it needs no G. A period with no
-`to` goes on, but it only applies in years that count, so it stops at retirement. A counted year
-with two periods, or with a period and an earnings row (even of 0), is refused. The report marks
-each year that uses more than 0 with `expected earnings`. In JSON, a year's `valued.expected` is the
-amount used, or 0.
-
-**An earnings row always stands for its whole year,** since a record can't say that it's a
-part-year. For someone who works on, replace such a row with an expected period for that whole year.
-Otherwise later dates count the part as all that was earned, and waiting looks worse than it is.
-
-## Mistyped years
-
-An entry in an unlikely year may be true, so the record gets its estimate. In case the year is
-mistyped, the top of the report says "Check the record", at most once for each of these:
-
-- Earnings above 0, care, a stay's start and a stay's end after the calendar year of retirement.
-  Each line gives the latest.
-- Earnings above 0, and care, in a year before `earning_ages` begins. Each gives the earliest.
-- An expected period above 0 that starts in a year after `earning_ages` ends. It gives the latest
-  start.
-
-`--json` has the same lines in `warnings`, which is empty if there are none. `--compare --json` has
-no warnings. A warning never changes an amount.
-
-**These mistyped years can't be noticed,** unless they happen to get the record refused:
-
-- Earnings or care in any year from the start of `earning_ages` through the year of retirement, even
-  one before `first_year`.
-- A stay's start or end from the birth through the year of retirement, even in childhood.
-- An expected period's start in any year up to the end of `earning_ages`, even in childhood or after
-  retirement, and its end in any year.
-- The year of an earnings row or an expected period of 0.
-- The year of birth or of retirement, unless it makes one of the entries look wrong.
-- A year in the scheme.
+**The comparison goes by birthdays, so it doesn't show the step each January,** when another year
+starts to count. If the second example were born in 1959-12, its line for 2026-12 would say 21 709,
+and the next birthday is a year later. But waiting just one month, until 2027-01, would give 22 171.
+To see such a date, put it in the record.
 
 ## As a library
 
@@ -159,7 +209,9 @@ pub fn describe(scheme_json: [u8], record_json: [u8]) -> Text {
 
 `estimate_pension` fails with a `Problem` if a row that it needs is missing or repeated, or if an
 entry is from before the birth. `estimate.warnings` is the list of "Check the record" lines, and
-`report.explain(scheme, record, estimate)` writes the report.
+`report.explain(scheme, record, estimate)` writes the report. **`explain` needs the scheme and the
+record that the estimate was made from.** It doesn't check that, and with others it may write a
+report that doesn't add up, or panic.
 
 `comparison.compare_dates(scheme, record)` gives a `Choice` for each date, whose `outcome` is
 `:paid(pension)` or `:refused(problem)`. `report.when_to_retire(record, choices)` writes them as
@@ -167,7 +219,10 @@ text, and `comparison.choices_json(choices)` as JSON.
 
 ## What's proved, and what's tested
 
-Proved of `estimate_pension`, for every `Scheme` and `Record`:
+What's proved holds for every input, and what's tested has only been tried on some. `stet prove`
+checks the proofs, and `stet test --scripts` runs the tests.
+
+These things are proved of `estimate_pension`, for every `Scheme` and `Record`:
 
 - It never overflows or crashes.
 - It refuses in these cases and no others, and the reason that it gives is true of the list that it
@@ -178,7 +233,7 @@ Proved of `estimate_pension`, for every `Scheme` and `Record`:
   - A year that counts has both a period and an earnings row.
   - An entry is from before the birth.
 
-And of every estimate that it gives:
+These are proved of every estimate that it gives:
 
 - Every year from the birth to the retirement, and on to the last earnings or care, is listed once.
   It shows the record's earnings and care, and the expected earnings if the year counts.
@@ -199,7 +254,8 @@ And of every estimate that it gives:
 - The years' contributions add up to the components Best years and All years, and each is less than
   a krone from its exact share.
 
-And of two records that both get an estimate, with the same scheme, birth and date of retirement:
+These are proved of two records that both get an estimate, with the same scheme, birth and date of
+retirement:
 
 - Adding care or a stay to a record, or earning or expecting more in any year, never lowers the
   monthly pension or any year's value.
@@ -209,7 +265,7 @@ And of two records that both get an estimate, with the same scheme, birth and da
 
 Adding to a record can still get it refused, as when the tables don't cover the new year.
 
-Proved of `compare_dates`:
+These are proved of `compare_dates`:
 
 - It never overflows or crashes. It refuses exactly when the record's own estimate is refused, and
   for the same reason.
@@ -224,11 +280,12 @@ The proofs start from a `Scheme` and a `Record`, and stop at the `Estimate` or t
 They show that the calculation follows this page, and not that this page or the tables follow the
 law.
 
-Checked at run time: that each figure in a scheme or a record is within its limits, and that no
-range is backward. `from_json` and the command refuse a bad one. **If your own code builds a scheme
-or a record with a bad one, the program panics,** so check your figures first, or use `from_json`.
+The program checks as it runs that each figure in a scheme or a record is within its limits, and
+that no range is backward. `from_json` and the command refuse a bad one. **If your own code builds a
+scheme or a record with a bad one, the program panics,** so check your figures first, or use
+`from_json`.
 
-Only tested:
+The following are only tested:
 
 - Reading JSON, including that a misspelled, missing or repeated name is refused, and writing it.
 - The report. Two reports are compared whole. For generated schemes and lives, the printed figures
@@ -242,6 +299,7 @@ Only tested:
   after retirement is called retired.
 - Which years get the kroner that are left over from sharing out a component, and that the order of
   a record's rows doesn't matter.
+- Which reason is given if several things are wrong, other than for one year that's given twice.
 - The wording of refusals, and the command.
 
 As a check on the claims themselves, estimates are also compared with examples worked by hand, and

@@ -6,8 +6,8 @@ pension comes from. It blends an old formula, which uses the best years, with a 
 all years, and it allows for caregiving, residence and the age of retirement.
 
 It's a library written in Stet, with a small command that drives it. Caseworkers run the command,
-and programmers can [call the library](#as-a-library). The calculation is proved to follow this
-page, while reading the files and printing the report are only tested.
+and programmers can [call the library](#as-a-library). The pension and its components are proved to
+be as this page describes, while reading the files, the warnings and the report are only tested.
 [The last section](#whats-proved-and-whats-tested) gives the details.
 
 ## Getting an estimate
